@@ -1,0 +1,3 @@
+// Lays out a texture's layers and mip levels in memory tiles.
+
+pub module
