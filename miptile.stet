@@ -1,3 +1,5 @@
 // Lays out a texture's layers and mip levels in memory tiles.
 
 pub module
+
+part texture, device
