@@ -2,4 +2,4 @@
 
 pub module
 
-part texture, device
+part texture, device, layout

@@ -1,0 +1,111 @@
+// Chooses a tile shape, and gives each level its place in memory.
+//
+// Levels follow each other from the largest to the smallest, and each has its layers one after
+// another. A layer of a tiled level is a grid of whole tiles, in rows, and a tile holds its blocks
+// in rows. The tiny levels come last, as plain rows of blocks that share the same few tiles.
+
+part of miptile
+
+// Where everything in one texture goes. It holds no pixels, so the memory is the caller's own.
+pub type Layout {
+  pub readonly texture: Texture,
+  pub readonly tile: TileShape,
+  pub readonly page_bytes: PowerOfTwo,
+  pub readonly levels: List<Level>,
+
+  // The bytes of memory that the texture needs, which is a whole number of pages.
+  pub readonly size: Size,
+}
+
+pub type Level {
+  // These are in pixels.
+  pub readonly width: Count,
+  pub readonly height: Count,
+
+  // Layer n begins at `start + n * layer_bytes`.
+  pub readonly start: Size,
+  pub readonly layer_bytes: Count,
+  pub readonly is_in_tail: Bool,
+
+  // These are in blocks. The pitch is the columns, rounded up to whole tiles.
+  columns: Count,
+  rows: Count,
+  pitch: Count,
+
+  // Plain rows are the same as tiles of one block, so that's what a level in the tail has, and
+  // addresses need no special case for it.
+  tile: TileShape,
+}
+
+pub type LayoutError = too_many_levels | no_permitted_shape | too_large
+
+LayoutError is Shown {
+  fn text(self) -> Text {
+    match self {
+      :too_many_levels => "the texture has more levels than it takes to get down to one pixel"
+      :no_permitted_shape => "the device permits no tile shape for blocks of this size"
+      :too_large => "the texture needs more than 2^56 bytes"
+    }
+  }
+}
+
+// Lays a texture out with the permitted tile shape that takes the least memory.
+pub fn Layout.new(texture: Texture, device: Device) -> Layout fails LayoutError {
+  level_count = texture.levels else texture.max_levels()
+  if level_count > texture.max_levels() { fail :too_many_levels }
+
+  var best: Layout? = none, is_any_permitted = false
+  for shape in device.tile_shapes {
+    tile_bytes = device.tile_bytes(shape, texture.block) else continue
+    is_any_permitted = true
+    layout = lay_out(texture, level_count, device, shape, tile_bytes) else continue
+    if best is some(smallest) and smallest.size <= layout.size { continue }
+    best = layout
+  }
+
+  if not is_any_permitted { fail :no_permitted_shape }
+  best else fail :too_large
+}
+
+// Returns none if the total is more than a Size can hold.
+fn lay_out(
+  texture: Texture,
+  level_count: LevelCount,
+  device: Device,
+  tile: TileShape,
+  tile_bytes: Count,
+) -> Layout? {
+  var levels = List<Level>(), end: Size = 0
+  for number in 0..level_count {
+    level = try place_level(texture, number, device, tile, end)
+    end = try Size.of(
+      try level.start.checked_add(try level.layer_bytes.checked_mul(texture.layers))
+    )
+    levels.push(level)
+  }
+
+  // The tail takes whole tiles too.
+  size = try Size.of(end.round_up(tile_bytes).round_up(device.page_bytes))
+  Layout { texture, tile, page_bytes: device.page_bytes, levels, size }
+}
+
+// Places a level after the first `used` bytes. Returns none if it's too large.
+fn place_level(
+  texture: Texture,
+  number: LevelNumber,
+  device: Device,
+  shape: TileShape,
+  used: Size,
+) -> Level? {
+  (width, height) = texture.pixels_at(number)
+  (columns, rows) = texture.blocks_at(number)
+  is_in_tail = device.is_tiny(columns, rows, texture.block)
+  tile = if is_in_tail { TileShape { width: 1, height: 1 } } else { shape }
+  alignment = if is_in_tail { device.tail_alignment } else { 1 }
+
+  pitch = try Count.of(columns.round_up(tile.width))
+  bytes = try volume(pitch, rows.round_up(tile.height), texture.block.bytes)
+  layer_bytes = try Count.of(bytes.round_up(alignment))
+  start = try Size.of(used.round_up(alignment))
+  Level { width, height, start, layer_bytes, is_in_tail, columns, rows, pitch, tile }
+}
