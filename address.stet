@@ -1,0 +1,61 @@
+// Converts between pixels and offsets in memory.
+
+part of miptile
+
+// x and y count the pixels of that level, from its top left corner.
+pub data Pixel { x: Int, y: Int, layer: Int = 0, level: Int = 0 }
+
+// One byte of a block. The pixel is the block's top left one.
+pub data Location { pixel: Pixel, byte: Int }
+
+// Returns the offset of the block that holds a pixel, or none if there's no such pixel.
+pub fn Layout.offset_of(self, pixel: Pixel) -> Size? {
+  level = try @find_level(pixel.layer, pixel.level)
+  if not (0 <= pixel.x < level.width and 0 <= pixel.y < level.height) { return none }
+
+  block = @texture.block
+  index = level.index_of(pixel.x / block.width, pixel.y / block.height)
+  level.start + pixel.layer * level.layer_bytes + index * block.bytes
+}
+
+// Returns what's stored at an offset, or none if it's padding or outside the texture.
+pub fn Layout.locate(self, offset: Int) -> Location? {
+  // The search starts at level 0, which has about three quarters of the bytes.
+  number =
+    try @levels.find_where(level => offset < level.start + @texture.layers * level.layer_bytes)
+  level = @levels[number]
+  in_level = try Size.of(offset - level.start)
+
+  block = @texture.block
+  in_layer = in_level % level.layer_bytes
+  (column, row) = level.block_at(in_layer / block.bytes)
+  if column >= level.columns or row >= level.rows { return none }
+
+  layer = in_level / level.layer_bytes
+  pixel = Pixel { x: column * block.width, y: row * block.height, layer, level: number }
+  Location { pixel, byte: in_layer % block.bytes }
+}
+
+// Returns none unless the texture has both that layer and that level.
+fn Layout.find_level(self, layer: Int, level: Int) -> read Level? {
+  if 0 <= layer < @texture.layers { @levels.get(level) } else { none }
+}
+
+// Returns how many blocks come before this one in its layer, counting those that fill tiles out.
+fn Level.index_of(self, column: Size, row: Size) -> Int {
+  column_in_tile = column & (@tile.width - 1)
+  row_in_tile = row & (@tile.height - 1)
+  tile_start = (row - row_in_tile) * @pitch + (column - column_in_tile) * @tile.height
+  tile_start + row_in_tile * @tile.width + column_in_tile
+}
+
+// Returns the column and row that have this index. They may be past the level's edges.
+fn Level.block_at(self, index: Size) -> (Int, Int) {
+  // A band is one row of tiles, and a line is one row of blocks in a tile.
+  band_blocks = @pitch * @tile.height
+  line = (index % band_blocks) >> @tile.width.trailing_zeros()
+  tile_column = line >> @tile.height.trailing_zeros()
+  column = tile_column * @tile.width + (index & (@tile.width - 1))
+  row = index / band_blocks * @tile.height + (line & (@tile.height - 1))
+  (column, row)
+}
