@@ -2,4 +2,4 @@
 
 pub module
 
-part texture, device, layout, address
+part texture, device, layout, address, rect, copying

@@ -1,10 +1,17 @@
 // A slow, plain version of the layout, which lists what each byte of memory holds. It works out no
 // addresses, and calls none of the package's functions.
 
-import miptile { Block, Device, Texture, TileShape }
+import miptile { Block, Device, Rect, Texture, TileShape }
 
 // One byte of the block whose top left pixel is at x and y.
 pub data Owner { layer: Int, level: Int, x: Int, y: Int, byte: Int }
+
+pub fn Owner.is_in(self, rect: Rect) -> Bool {
+  @layer == rect.layer
+    and @level == rect.level
+    and rect.x <= @x < rect.x + rect.width
+    and rect.y <= @y < rect.y + rect.height
+}
 
 // Padding has no owner.
 pub data Model { tile: TileShape, owners: List<Owner?> }

@@ -1,7 +1,9 @@
 // Textures and devices that are small enough to check a byte at a time.
 
-import miptile { Block, Device, Texture, TileShape }
+import miptile { Block, Device, Rect, Texture, TileShape }
 import random
+
+import ./model { level_sizes }
 
 pub data Sample { texture: Texture, device: Device }
 
@@ -35,4 +37,24 @@ pub fn sample(edit rng: random.Rng) -> Sample {
   }
 
   Sample { texture, device }
+}
+
+// A rectangle that's inside the texture and on its grid of blocks. It may be empty.
+pub fn sample_rect(edit rng: random.Rng, texture: Texture) -> Rect {
+  sizes = level_sizes(texture)
+  level = if rng.below(2) == 0 { 0 } else { rng.below(sizes.size) }
+  (x, width) = span(edit rng, sizes[level].0, texture.block.width)
+  (y, height) = span(edit rng, sizes[level].1, texture.block.height)
+  Rect { x, y, width, height, layer: rng.below(texture.layers), level }
+}
+
+fn span(edit rng: random.Rng, side: Int, block_side: Int) -> (Int, Int) {
+  if rng.below(4) == 0 { return (0, side) }
+  a = min(rng.below(side + 1).round_up(block_side), side)
+  b = rng.below(side + 1).round_down(block_side)
+  (min(a, b), (a - b).abs())
+}
+
+pub fn noise(edit rng: random.Rng, size: Size) -> List<u8> {
+  List.filled_by(size, _ => u8(rng.below(256)))
 }

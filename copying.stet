@@ -1,0 +1,78 @@
+// Copies rectangles between tiled memory and plain pictures.
+//
+// A picture has just the rectangle's blocks, in rows that begin `stride` bytes apart. With no
+// stride, there's no gap between rows. Everything is checked first, so a call that fails changes
+// nothing.
+
+part of miptile
+
+pub type BufferError = short_memory | short_picture | short_stride
+
+BufferError is Shown {
+  fn text(self) -> Text {
+    match self {
+      :short_memory => "the memory is smaller than the layout's size"
+      :short_picture => "the picture ends before the rectangle's last row does"
+      :short_stride => "the stride is less than the bytes in one of the rectangle's rows"
+    }
+  }
+}
+
+// Returns the size of a rectangle's picture, with no gap between rows.
+pub fn Layout.picture_bytes(self, rect: Rect) -> Size fails RectError {
+  area = @area_of(rect)
+  area.rows() * area.row_bytes()
+}
+
+// Copies a picture into a rectangle of the texture.
+pub fn Layout.write(self, edit memory: [u8], rect: Rect, picture: [u8], stride: Size? = none)
+    fails RectError | BufferError {
+  area = @area_of(rect)
+  if memory.size < @size { fail BufferError.short_memory }
+  picture_stride = area.checked_stride(stride, picture.size)
+  area.each_patch(patch => {
+    in_picture = picture[patch.picture_offset(picture_stride)..]
+    copy_rows(edit memory[patch.offset..], patch.stride, in_picture, picture_stride, patch)
+  })
+}
+
+// Copies a rectangle of the texture out to a picture.
+pub fn Layout.read(self, memory: [u8], rect: Rect, edit picture: [u8], stride: Size? = none)
+    fails RectError | BufferError {
+  area = @area_of(rect)
+  if memory.size < @size { fail BufferError.short_memory }
+  picture_stride = area.checked_stride(stride, picture.size)
+  area.each_patch(patch => {
+    at = patch.picture_offset(picture_stride)
+    copy_rows(edit picture[at..], picture_stride, memory[patch.offset..], patch.stride, patch)
+  })
+}
+
+// Returns the stride to use, if a picture of this size has room for the area with it.
+fn Area.checked_stride(self, given: Size?, picture_size: Size) -> Size fails BufferError {
+  stride = given else @row_bytes()
+  if stride < @row_bytes() { fail :short_stride }
+  if @is_empty() { return stride }
+
+  // The last row needs no gap after it, so a picture can be a corner of a larger one.
+  last_row = (@rows() - 1).checked_mul(stride) else fail :short_picture
+  if last_row > picture_size - @row_bytes() { fail :short_picture }
+  stride
+}
+
+fn Patch.picture_offset(self, picture_stride: Size) -> Size {
+  @rows_from_top * picture_stride + @bytes_from_left
+}
+
+// Copies a patch's rows, as a single run if neither side has gaps between them.
+fn copy_rows(edit to: [u8], to_stride: Size, from: [u8], from_stride: Size, patch: Patch) {
+  size = patch.row_bytes
+  if to_stride == size and from_stride == size {
+    to[..patch.rows * size].copy_from(from[..patch.rows * size])
+    return
+  }
+
+  for row in 0..patch.rows {
+    to[row * to_stride..][..size].copy_from(from[row * from_stride..][..size])
+  }
+}

@@ -1,0 +1,128 @@
+// Checks a rectangle, and cuts it up where it crosses tiles.
+
+part of miptile
+
+// This is in the pixels of that level. Each edge has to be between blocks, or at the level's edge.
+pub data Rect { x: Int, y: Int, width: Int, height: Int, layer: Int = 0, level: Int = 0 }
+
+pub type RectError = outside | splits_block
+
+RectError is Shown {
+  fn text(self) -> Text {
+    match self {
+      :outside => "the rectangle isn't inside the texture"
+      :splits_block => "an edge of the rectangle cuts through a pixel block"
+    }
+  }
+}
+
+// A rectangle that has been checked, in blocks. It doesn't include the right column or bottom row.
+type Area {
+  level: read Level,
+  layer_start: Size,
+  block_bytes: Count,
+  left: Size,
+  top: Size,
+  right: Size,
+  bottom: Size,
+}
+
+// A part of an area whose rows are evenly spaced in memory, `stride` bytes apart.
+type Patch {
+  offset: Size,
+  stride: Size,
+  row_bytes: Size,
+  rows: Size,
+
+  // How far it is from the area's top left corner.
+  bytes_from_left: Size,
+  rows_from_top: Size,
+}
+
+// Returns the rectangle that covers one layer of a level.
+pub fn Layout.whole(self, layer: Int = 0, level: Int = 0) -> Rect fails RectError {
+  found = @find_level(layer, level) else fail :outside
+  Rect { x: 0, y: 0, width: found.width, height: found.height, layer, level }
+}
+
+fn Layout.area_of(self, rect: Rect) -> Area fails RectError {
+  level = @find_level(rect.layer, rect.level) else fail :outside
+  if not is_within(rect.x, rect.width, level.width) { fail :outside }
+  if not is_within(rect.y, rect.height, level.height) { fail :outside }
+
+  block = @texture.block
+  Area {
+    level,
+    layer_start: level.start + rect.layer * level.layer_bytes,
+    block_bytes: block.bytes,
+    left: blocks_before(rect.x, block.width, level.width),
+    top: blocks_before(rect.y, block.height, level.height),
+    right: blocks_before(rect.x + rect.width, block.width, level.width),
+    bottom: blocks_before(rect.y + rect.height, block.height, level.height),
+  }
+}
+
+fn is_within(start: Int, length: Int, limit: Count) -> Bool {
+  0 <= start <= limit and 0 <= length <= limit - start
+}
+
+// Converts one edge of a rectangle from pixels to blocks.
+fn blocks_before(edge: Size, block_side: Count, level_side: Count) -> Size fails RectError {
+  if edge % block_side != 0 and edge != level_side { fail :splits_block }
+  edge.ceil_div(block_side)
+}
+
+fn Area.rows(self) -> Size { @bottom - @top }
+fn Area.row_bytes(self) -> Size { (@right - @left) * @block_bytes }
+fn Area.is_empty(self) -> Bool { @left == @right or @top == @bottom }
+
+// Visits patches that make up the area, from the lowest offset to the highest. None is empty.
+fn Area.each_patch<E>(self, visit: fn(Patch) fails E) fails E {
+  if @is_empty() { return }
+
+  // If tiles are one row high, or only one fits across, the level is really just plain rows.
+  tile = @level.tile
+  if tile.height == 1 or tile.width == @level.pitch {
+    visit(@patch(@left, @top, @right, @bottom, @level.pitch))
+    return
+  }
+
+  var top = @top
+  while top < @bottom {
+    decreases @bottom - top
+
+    bottom = min(next_tile_edge(top, tile.height), @bottom)
+    var left = @left
+    while left < @right {
+      decreases @right - left
+
+      right = min(next_tile_edge(left, tile.width), @right)
+      visit(@patch(left, top, right, bottom, tile.width))
+      left = right
+    }
+
+    top = bottom
+  }
+}
+
+fn next_tile_edge(at: Size, tile_side: PowerOfTwo) -> Int {
+  at - (at & (tile_side - 1)) + tile_side
+}
+
+inline fn Area.patch(
+  self,
+  left: Size,
+  top: Size,
+  right: Size,
+  bottom: Size,
+  pitch: Count,
+) -> Patch {
+  Patch {
+    offset: @layer_start + @level.index_of(left, top) * @block_bytes,
+    stride: pitch * @block_bytes,
+    row_bytes: (right - left) * @block_bytes,
+    rows: bottom - top,
+    bytes_from_left: (left - @left) * @block_bytes,
+    rows_from_top: top - @top,
+  }
+}

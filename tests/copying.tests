@@ -1,0 +1,107 @@
+import miptile { Block, BufferError, Layout, Rect, RectError, Texture, headset }
+import random
+
+import ./model { model_of }
+import ./samples { Sample, noise, sample, sample_rect }
+
+test "a copy moves the rectangle's bytes, and changes no others" (seed: u64) {
+  var rng = random.new(seed)
+  Sample { texture, device } = sample(edit rng)
+  layout = Layout(texture, device)
+  model = model_of(texture, device) else panic("a sample has a permitted shape")
+  block = texture.block
+  var memory = noise(edit rng, layout.size + rng.below(3))
+  for _ in 0..6 {
+    rect = sample_rect(edit rng, texture)
+    row_bytes = rect.width.ceil_div(block.width) * block.bytes
+    rows = rect.height.ceil_div(block.height)
+    expect layout.picture_bytes(rect) == rows * row_bytes
+
+    gap = rng.below(2) * rng.below(9)
+    stride = row_bytes + gap
+    source = noise(edit rng, max(rows * stride - gap, 0) + rng.below(2))
+    var target = noise(edit rng, source.size)
+    var expected_memory = copy memory, expected_target = copy target
+    for offset, owner in model.owners {
+      if owner is some(held) and held.is_in(rect) {
+        column = (held.x - rect.x) / block.width
+        at = (held.y - rect.y) / block.height * stride + column * block.bytes + held.byte
+        expected_target[at] = memory[offset]
+        expected_memory[offset] = source[at]
+      }
+    }
+
+    given: Size? = if gap == 0 { none } else { stride }
+    layout.read(memory, rect, edit target, given)
+    expect target == expected_target
+    layout.write(edit memory, rect, source, given)
+    expect memory == expected_memory
+  }
+}
+
+// Level 0 is 3 by 2 blocks, and those on its right and at its bottom hang over the edge.
+fn compressed() -> Layout {
+  block = Block { width: 4, height: 4, bytes: 8 }
+  Layout(Texture { width: 10, height: 7, block, layers: 2 }, headset)
+}
+
+fn error_for(x: Int, y: Int, width: Int, height: Int, layer: Int, level: Int) -> RectError? {
+  layout = compressed()
+  rect = Rect { x, y, width, height, layer, level }
+  var memory = List.filled(layout.size, u8(0))
+  layout.write(edit memory, rect, [u8(1); 48]) catch RectError(error) {
+    expect not memory.has(1)
+    return error
+  }
+
+  none
+}
+
+test error_for {
+  0, 0, 10, 7, 1, 0              => none
+  8, 4, 2, 3, 0, 0               => none
+  0, 0, 1, 1, 0, 3               => none
+  10, 7, 0, 0, 0, 0              => none
+  0, 0, 12, 7, 0, 0              => :outside
+  0, 0, 10, 8, 0, 0              => :outside
+  -4, 0, 4, 4, 0, 0              => :outside
+  0, -4, 4, 4, 0, 0              => :outside
+  4, 0, -4, 4, 0, 0              => :outside
+  0, 4, 4, -4, 0, 0              => :outside
+  4, 0, Int.max_value(), 4, 0, 0 => :outside
+  0, Int.min_value(), 4, 4, 0, 0 => :outside
+  0, 0, 4, 4, 2, 0               => :outside
+  0, 0, 1, 1, 0, 4               => :outside
+  1, 0, 3, 4, 0, 0               => :splits_block
+  0, 1, 4, 3, 0, 0               => :splits_block
+  0, 0, 9, 4, 0, 0               => :splits_block
+  0, 0, 4, 6, 0, 0               => :splits_block
+}
+
+test "a buffer that's a byte short is refused, and nothing changes" {
+  layout = compressed()
+  rect = layout.whole()
+  var memory = List.filled(layout.size, u8(0)), picture = List.filled(54, u8(1))
+  expect layout.write(edit memory[1..], rect, picture) fails BufferError.short_memory
+  expect layout.write(edit memory, rect, picture[..47]) fails BufferError.short_picture
+  expect layout.write(edit memory, rect, picture, 31) fails BufferError.short_picture
+  expect layout.write(edit memory, rect, picture, 23) fails BufferError.short_stride
+  expect layout.read(memory[1..], rect, edit picture) fails BufferError.short_memory
+  expect layout.read(memory, rect, edit picture[..47]) fails BufferError.short_picture
+  expect layout.read(memory, rect, edit picture, 31) fails BufferError.short_picture
+  expect layout.read(memory, rect, edit picture, 23) fails BufferError.short_stride
+  expect not memory.has(1) and not picture.has(0)
+  expect layout.write(edit memory, rect, picture, 30) succeeds
+}
+
+test "a stride whose rows would overflow is refused" {
+  layout = Layout(Texture { width: 1, height: 200, block: Block { bytes: 1 } }, headset)
+  var memory = List.filled(layout.size, u8(0))
+  expect layout.write(edit memory, layout.whole(), [1], 1 << 56) fails BufferError.short_picture
+}
+
+test "only a layer and a level that exist have a whole rectangle" {
+  expect compressed().whole(1, 1) == Rect { x: 0, y: 0, width: 5, height: 3, layer: 1, level: 1 }
+  expect compressed().whole(layer: 2) fails :outside
+  expect compressed().whole(level: 4) fails :outside
+}
