@@ -1,0 +1,86 @@
+// Runs every call on textures of real size, in the built package.
+
+import miptile { Block, Layout, Location, Pixel, Rect, Texture, headset }
+
+fn verify(holds: Bool, what: Str) {
+  if not holds { panic("wrong: {what}") }
+}
+
+// Never 0, so that a byte that was written can be told from padding.
+fn pattern(size: Size, seed: Int) -> List<u8> {
+  List.filled_by(size, i => u8(1 + (i + seed) % 251))
+}
+
+// Writes every picture before it reads any back, so that an overlap would show.
+fn fill_and_read_back(layout: Layout, edit memory: [u8]) {
+  var rects = List<Rect>(), total = 0
+  for level in 0..layout.levels.size {
+    for layer in 0..layout.texture.layers { rects.push(layout.whole(layer, level)) }
+  }
+
+  for seed, rect in rects {
+    layout.write(edit memory, rect, pattern(layout.picture_bytes(rect), seed))
+    total += layout.picture_bytes(rect)
+  }
+
+  verify(memory.count(byte => byte != 0) == total, "the number of bytes written")
+  for seed, rect in rects {
+    var picture = List.filled(layout.picture_bytes(rect), u8(0))
+    layout.read(memory, rect, edit picture)
+    verify(picture == pattern(picture.size, seed), "a picture that was read back")
+  }
+}
+
+fn check_addresses(layout: Layout, memory: [u8]) {
+  for offset in 0..layout.size by 37 {
+    found = layout.locate(offset)
+    verify((found is none) == (memory[offset] == 0), "which bytes are padding")
+    if found is some(Location { pixel, byte }) {
+      verify(layout.offset_of(pixel) == offset - byte, "an offset's round trip")
+    }
+  }
+}
+
+// Updates the middle of the second eye, which is all zeros before.
+fn check_update(layout: Layout, edit memory: [u8]) {
+  block = layout.texture.block
+  rect = Rect {
+    x: 5 * block.width,
+    y: 3 * block.height,
+    width: (layout.texture.width / 2).round_up(block.width),
+    height: (layout.texture.height / 2).round_up(block.height),
+    layer: 1,
+  }
+
+  picture = pattern(layout.picture_bytes(rect), 0)
+  layout.write(edit memory, rect, picture)
+  verify(memory.count(byte => byte != 0) == picture.size, "the number of bytes updated")
+  first = layout.offset_of(Pixel { x: rect.x, y: rect.y, layer: 1 }) else panic("no offset")
+  verify(memory[first..first + block.bytes] == picture[..block.bytes], "the first block")
+
+  var changed = List<Size>()
+  for page, bytes in memory.chunks(layout.page_bytes) {
+    if bytes.any(byte => byte != 0) { changed.push(page) }
+  }
+
+  verify(layout.pages(rect) == changed, "the pages")
+}
+
+fn main() {
+  blocks = [
+    Block { bytes: 1 },
+    Block { bytes: 3 },
+    Block { bytes: 4 },
+    Block { bytes: 8 },
+    Block { width: 6, height: 5, bytes: 16 },
+  ]
+
+  for block in blocks {
+    layout = Layout(Texture { width: 3661, height: 3199, block, layers: 2 }, headset)
+    var memory = List.filled(layout.size, u8(0))
+    check_update(layout, edit memory)
+    memory.fill(0)
+    fill_and_read_back(layout, edit memory)
+    check_addresses(layout, memory)
+  }
+}
