@@ -65,14 +65,33 @@ fn Patch.picture_offset(self, picture_stride: Size) -> Size {
 }
 
 // Copies a patch's rows, as a single run if neither side has gaps between them.
-fn copy_rows(edit to: [u8], to_stride: Size, from: [u8], from_stride: Size, patch: Patch) {
+simd fn copy_rows(edit to: [u8], to_stride: Size, from: [u8], from_stride: Size, patch: Patch) {
   size = patch.row_bytes
   if to_stride == size and from_stride == size {
     to[..patch.rows * size].copy_from(from[..patch.rows * size])
     return
   }
 
-  for row in 0..patch.rows {
+  // A row of a known size is a few vector moves, where any other is a call.
+  rows = patch.rows
+  match size {
+    32 => copy_each_row(edit to, to_stride, from, from_stride, rows, 32)
+    64 => copy_each_row(edit to, to_stride, from, from_stride, rows, 64)
+    96 => copy_each_row(edit to, to_stride, from, from_stride, rows, 96)
+    128 => copy_each_row(edit to, to_stride, from, from_stride, rows, 128)
+    else => copy_each_row(edit to, to_stride, from, from_stride, rows, size)
+  }
+}
+
+inline fn copy_each_row(
+  edit to: [u8],
+  to_stride: Size,
+  from: [u8],
+  from_stride: Size,
+  rows: Size,
+  size: Size,
+) {
+  for row in 0..rows {
     to[row * to_stride..][..size].copy_from(from[row * from_stride..][..size])
   }
 }

@@ -1,4 +1,4 @@
-import miptile { Block, BufferError, Layout, Rect, RectError, Texture, headset }
+import miptile { Block, BufferError, Device, Layout, Rect, RectError, Texture, TileShape, headset }
 import random
 
 import ./model { model_of }
@@ -104,4 +104,21 @@ test "only a layer and a level that exist have a whole rectangle" {
   expect compressed().whole(1, 1) == Rect { x: 0, y: 0, width: 5, height: 3, layer: 1, level: 1 }
   expect compressed().whole(layer: 2) fails :outside
   expect compressed().whole(level: 4) fails :outside
+}
+
+// Some sizes of row have a loop of their own.
+test "rows of every size are copied whole, and no further" {
+  device = Device { ..headset, tile_shapes: [TileShape { width: 256, height: 16 }] }
+  layout = Layout(Texture { width: 256, height: 16, block: Block { bytes: 1 }, levels: 1 }, device)
+  var rng = random.new(1)
+  before = noise(edit rng, layout.size)
+  for width in 1..=160 {
+    rect = Rect { x: 5, y: 1, width, height: 3 }
+    picture = noise(edit rng, 3 * width)
+    var memory = copy before, expected = copy before, read_back = List.filled(picture.size, u8(0))
+    for at, byte in picture { expected[(1 + at / width) * 256 + 5 + at % width] = byte }
+    layout.write(edit memory, rect, picture)
+    layout.read(memory, rect, edit read_back)
+    expect memory == expected and read_back == picture
+  }
 }
