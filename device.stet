@@ -57,12 +57,16 @@ fn Device.tile_bytes(self, shape: TileShape, block: Block) -> Size? {
 }
 
 // Whether a level with this many columns and rows of blocks belongs in the tail.
-fn Device.is_tiny(self, columns: Size, rows: Size, block: Block) -> Bool {
+fn Device.is_tiny(self, columns: Count, rows: Count, block: Block) -> Bool {
   volume(columns, rows, block.bytes) is some(bytes) and bytes <= @tiny_level_bytes
 }
 
 // Returns the bytes in a grid of blocks, or none if that's more than a Size can hold.
 fn volume(columns: Int, rows: Int, block_bytes: Int) -> Size? {
+  require columns >= 1, rows >= 1, block_bytes >= 1
+  claim (result is none) == (columns * rows * block_bytes > 1 << 56)
+  claim if result is some(bytes) { bytes == columns * rows * block_bytes and bytes >= 1 }
+
   blocks = try columns.checked_mul(rows)
   Size.of(try blocks.checked_mul(block_bytes))
 }

@@ -51,11 +51,42 @@ LayoutError is Shown {
 
 // Lays a texture out with the permitted tile shape that takes the least memory.
 pub fn Layout.new(texture: Texture, device: Device) -> Layout fails LayoutError {
+  claim succeeds
+    == (levels_asked(texture) <= full_chain(texture) and any shape in device.tile_shapes {
+      is_permitted(shape, texture, device) and total_bytes(shape, texture, device) <= 1 << 56
+    })
+
+  claim if succeeds {
+    device.tile_shapes.has(result.tile)
+      and is_permitted(result.tile, texture, device)
+      and result.size == total_bytes(result.tile, texture, device)
+  }
+
+  claim if succeeds {
+    every shape in device.tile_shapes {
+      if is_permitted(shape, texture, device) { result.size <= total_bytes(shape, texture, device) }
+    }
+  }
+
   level_count = texture.levels else texture.max_levels()
   if level_count > texture.max_levels() { fail :too_many_levels }
 
   var best: Layout? = none, is_any_permitted = false
-  for shape in device.tile_shapes {
+  for at, shape in device.tile_shapes {
+    invariant if best is some(smallest) {
+      is_any_permitted
+        and device.tile_shapes.has(smallest.tile)
+        and is_permitted(smallest.tile, texture, device)
+        and smallest.size == total_bytes(smallest.tile, texture, device)
+    }
+
+    invariant every tried in device.tile_shapes[..at] {
+      if is_permitted(tried, texture, device) {
+        total_bytes(tried, texture, device)
+          >= if best is some(smallest) { Int(smallest.size) } else { (1 << 56) + 1 }
+      }
+    }
+
     tile_bytes = device.tile_bytes(shape, texture.block) else continue
     is_any_permitted = true
     layout = lay_out(texture, level_count, device, shape, tile_bytes) else continue
@@ -75,8 +106,18 @@ fn lay_out(
   tile: TileShape,
   tile_bytes: Count,
 ) -> Layout? {
+  proved require level_count == levels_asked(texture)
+  proved require tile_bytes == tile.width * tile.height * texture.block.bytes
+  claim (result is none) == (total_bytes(tile, texture, device) > 1 << 56)
+  claim if result is some(layout) {
+    layout.tile == tile and layout.size == total_bytes(tile, texture, device)
+  }
+
   var levels = List<Level>(), end: Size = 0
   for number in 0..level_count {
+    invariant end == used_bytes(tile, texture, device, number)
+
+    proof used_bytes_grow(tile, texture, device, number + 1, level_count)
     level = try place_level(texture, number, device, tile, end)
     end = try Size.of(
       try level.start.checked_add(try level.layer_bytes.checked_mul(texture.layers))
@@ -97,6 +138,14 @@ fn place_level(
   shape: TileShape,
   used: Size,
 ) -> Level? {
+  spec end = end_of_level(shape, texture, device, number, used)
+
+  claim if result is some(level) {
+    level.start + level.layer_bytes * texture.layers == end
+  } else {
+    end > 1 << 56
+  }
+
   (width, height) = texture.pixels_at(number)
   (columns, rows) = texture.blocks_at(number)
   is_in_tail = device.is_tiny(columns, rows, texture.block)
