@@ -16,6 +16,11 @@ pub type Layout {
   // The bytes of memory that the texture needs, which is a whole number of pages.
   pub readonly size: Size,
 }
+  // The levels follow each other without overlapping, and end inside the memory.
+  claim every level in @levels {
+    is_level_of(level, @texture) and end_of(level, @texture) <= @size
+  }
+  claim are_in_order(@levels, @texture)
 
 pub type Level {
   // These are in pixels.
@@ -68,11 +73,14 @@ pub fn Layout.new(texture: Texture, device: Device) -> Layout fails LayoutError 
     }
   }
 
+  claim if succeeds { is_layout_of(result, texture, device) }
+
   level_count = texture.levels else texture.max_levels()
   if level_count > texture.max_levels() { fail :too_many_levels }
 
   var best: Layout? = none, is_any_permitted = false
   for at, shape in device.tile_shapes {
+    invariant if best is some(smallest) { is_layout_of(smallest, texture, device) }
     invariant if best is some(smallest) {
       is_any_permitted
         and device.tile_shapes.has(smallest.tile)
@@ -108,6 +116,7 @@ fn lay_out(
 ) -> Layout? {
   proved require level_count == levels_asked(texture)
   proved require tile_bytes == tile.width * tile.height * texture.block.bytes
+  claim if result is some(layout) { is_layout_of(layout, texture, device) }
   claim (result is none) == (total_bytes(tile, texture, device) > 1 << 56)
   claim if result is some(layout) {
     layout.tile == tile and layout.size == total_bytes(tile, texture, device)
@@ -115,7 +124,13 @@ fn lay_out(
 
   var levels = List<Level>(), end: Size = 0
   for number in 0..level_count {
-    invariant end == used_bytes(tile, texture, device, number)
+    invariant end == used_bytes(tile, texture, device, number) and levels.size == number
+    invariant every level in levels {
+      is_level_of(level, texture) and end_of(level, texture) <= end
+    }
+
+    invariant are_in_order(levels, texture)
+    invariant every at, level in levels { has_size_of(level, texture, at) }
 
     proof used_bytes_grow(tile, texture, device, number + 1, level_count)
     level = try place_level(texture, number, device, tile, end)
@@ -144,6 +159,10 @@ fn place_level(
     level.start + level.layer_bytes * texture.layers == end
   } else {
     end > 1 << 56
+  }
+
+  claim if result is some(level) {
+    level.start >= used and is_level_of(level, texture) and has_size_of(level, texture, number)
   }
 
   (width, height) = texture.pixels_at(number)

@@ -42,6 +42,38 @@ spec fn end_of_level(
   }
 }
 
+// Whether a layout is for this texture and this device's pages, and has all the right levels.
+pub spec fn is_layout_of(layout: Layout, texture: Texture, device: Device) -> Bool {
+  layout.texture == texture
+    and layout.page_bytes == device.page_bytes
+    and layout.levels.size == levels_asked(texture)
+    and every number, level in layout.levels { has_size_of(level, texture, number) }
+}
+
+spec fn has_size_of(level: Level, texture: Texture, number: Int) -> Bool {
+  level.width == halved(texture.width, number) and level.height == halved(texture.height, number)
+}
+
+// Whether a level's blocks cover its pixels, and each of its layers has room for its tiles.
+spec fn is_level_of(level: Level, texture: Texture) -> Bool {
+  level.columns == pieces(level.width, texture.block.width)
+    and level.rows == pieces(level.height, texture.block.height)
+    and level.pitch == padded(level.columns, level.tile.width)
+    and padded_blocks(level) * texture.block.bytes <= level.layer_bytes
+}
+
+spec fn padded_blocks(level: Level) -> Int { level.pitch * padded(level.rows, level.tile.height) }
+
+spec fn end_of(level: Level, texture: Texture) -> Int {
+  level.start + level.layer_bytes * texture.layers
+}
+
+spec fn are_in_order(levels: [Level], texture: Texture) -> Bool {
+  every later in 0..levels.size {
+    every earlier in 0..later { end_of(levels[earlier], texture) <= levels[later].start }
+  }
+}
+
 pub spec fn levels_asked(texture: Texture) -> Int { texture.levels else full_chain(texture) }
 
 pub spec fn full_chain(texture: Texture) -> Int { max(texture.width, texture.height).bit_width() }
