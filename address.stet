@@ -10,10 +10,21 @@ pub data Location { pixel: Pixel, byte: Int }
 
 // Returns the offset of the block that holds a pixel, or none if there's no such pixel.
 pub fn Layout.offset_of(self, pixel: Pixel) -> Size? {
+  claim (result is not none) == @has_pixel(pixel)
+  claim if result is some(offset) {
+    offset == @address(pixel) and offset + @texture.block.bytes <= @size
+  }
+
+  claim never panics
+
   level = try @find_level(pixel.layer, pixel.level)
   if not (0 <= pixel.x < level.width and 0 <= pixel.y < level.height) { return none }
 
+  proof address_is_in_layer(self, pixel)
   block = @texture.block
+  spec exact = tiled_index(level, pixel.x / block.width, pixel.y / block.height)
+  proof index_is_in_layer(level, @texture, pixel.x / block.width, pixel.y / block.height)
+  prove 0 <= exact <= exact * block.bytes <= 1 << 56
   index = level.index_of(pixel.x / block.width, pixel.y / block.height)
   level.start + pixel.layer * level.layer_bytes + index * block.bytes
 }
@@ -42,9 +53,21 @@ fn Layout.find_level(self, layer: Int, level: Int) -> read Level? {
 }
 
 // Returns how many blocks come before this one in its layer, counting those that fill tiles out.
-fn Level.index_of(self, column: Size, row: Size) -> Int {
+inline fn Level.index_of(self, column: Size, row: Size) -> Int {
+  claim result == tiled_index(self, column, row)
+
   column_in_tile = column & (@tile.width - 1)
   row_in_tile = row & (@tile.height - 1)
+  prove row - row_in_tile == row / @tile.height * @tile.height
+  prove column - column_in_tile == column / @tile.width * @tile.width
+  prove tiled_index(self, column, row)
+    == (row - row_in_tile) * @pitch
+      + (column - column_in_tile) * @tile.height
+      + row_in_tile * @tile.width
+      + column_in_tile
+  prove (row - row_in_tile) * @pitch >= 0
+    and (column - column_in_tile) * @tile.height >= 0
+    and row_in_tile * @tile.width >= 0
   tile_start = (row - row_in_tile) * @pitch + (column - column_in_tile) * @tile.height
   tile_start + row_in_tile * @tile.width + column_in_tile
 }

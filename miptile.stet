@@ -2,4 +2,4 @@
 
 pub module
 
-part texture, device, layout, address, rect, copying, pages, rules
+part texture, device, layout, address, rect, copying, pages, rules, laws, lemmas

@@ -95,3 +95,30 @@ proof fn used_bytes_grow(shape: TileShape, texture: Texture, device: Device, few
   require few <= many
   claim used_bytes(shape, texture, device, few) <= used_bytes(shape, texture, device, many)
 }
+
+pub spec fn Layout.has_pixel(self, pixel: Pixel) -> Bool {
+  0 <= pixel.layer < @texture.layers
+    and 0 <= pixel.level < @levels.size
+    and 0 <= pixel.x < @levels[pixel.level].width
+    and 0 <= pixel.y < @levels[pixel.level].height
+}
+
+pub spec fn Layout.are_in_one_block(self, a: Pixel, b: Pixel) -> Bool {
+  a.layer == b.layer
+    and a.level == b.level
+    and a.x / @texture.block.width == b.x / @texture.block.width
+    and a.y / @texture.block.height == b.y / @texture.block.height
+}
+
+// Where a pixel's block begins.
+spec fn Layout.address(self, pixel: Pixel) -> Int {
+  level = @levels.get(pixel.level) else return 0
+  index = tiled_index(level, pixel.x / @texture.block.width, pixel.y / @texture.block.height)
+  level.start + pixel.layer * level.layer_bytes + index * @texture.block.bytes
+}
+
+spec fn tiled_index(level: Level, column: Int, row: Int) -> Int {
+  TileShape { width, height } = level.tile
+  in_band = (column / width * height + row % height) * width + column % width
+  row / height * (level.pitch * height) + in_band
+}

@@ -1,0 +1,107 @@
+// The steps behind the claims about addresses.
+
+part of miptile
+
+proof fn index_is_in_band(level: Level, column: Int, row: Int) {
+  require 0 <= column < level.pitch, 0 <= row, level.pitch % level.tile.width == 0
+
+  spec width = level.tile.width
+  spec height = level.tile.height
+  spec line = column / width * height + row % height
+  claim 0 <= line and 0 <= line * width + column % width < level.pitch * height
+
+  prove column / width < level.pitch / width
+  mul_monotonic(column / width + 1, level.pitch / width, height)
+  mul_monotonic(line + 1, level.pitch / width * height, width)
+}
+
+proof fn index_is_in_layer(level: Level, texture: Texture, column: Int, row: Int) {
+  require is_level_of(level, texture), 0 <= column < level.columns, 0 <= row < level.rows
+  claim 0 <= tiled_index(level, column, row)
+  claim (tiled_index(level, column, row) + 1) * texture.block.bytes <= level.layer_bytes
+
+  index_is_in_band(level, column, row)
+  prove row / level.tile.height < pieces(level.rows, level.tile.height)
+  mul_monotonic(
+    row / level.tile.height + 1,
+    pieces(level.rows, level.tile.height),
+    level.pitch * level.tile.height,
+  )
+  prove tiled_index(level, column, row) < padded_blocks(level)
+  mul_monotonic(tiled_index(level, column, row) + 1, padded_blocks(level), texture.block.bytes)
+}
+
+spec fn column_at(level: Level, index: Int) -> Int {
+  TileShape { width, height } = level.tile
+  in_band = index % (level.pitch * height)
+  in_band / width / height * width + in_band % width
+}
+
+spec fn row_at(level: Level, index: Int) -> Int {
+  TileShape { width, height } = level.tile
+  index / (level.pitch * height) * height + index % (level.pitch * height) / width % height
+}
+
+proof fn index_leads_back(level: Level, column: Int, row: Int) {
+  require 0 <= column < level.pitch, 0 <= row, level.pitch % level.tile.width == 0
+  claim column_at(level, tiled_index(level, column, row)) == column
+  claim row_at(level, tiled_index(level, column, row)) == row
+
+  TileShape { width, height } = level.tile
+  line = column / width * height + row % height
+  index_is_in_band(level, column, row)
+  index_splits(row / height, line * width + column % width, level.pitch * height)
+  index_splits(line, column % width, width)
+  index_splits(column / width, row % height, height)
+}
+
+proof fn address_is_in_layer(layout: Layout, pixel: Pixel) {
+  require layout.has_pixel(pixel)
+
+  spec level = layout.levels[pixel.level]
+  spec block = layout.texture.block
+  spec layer_start = level.start + pixel.layer * level.layer_bytes
+  claim 0 <= pixel.x / block.width < level.columns and 0 <= pixel.y / block.height < level.rows
+  claim level.pitch % level.tile.width == 0 and level.columns <= level.pitch
+  claim level.start <= layer_start <= layout.address(pixel)
+  claim layout.address(pixel) + block.bytes
+    <= layer_start + level.layer_bytes
+    <= end_of(level, layout.texture)
+
+  index_is_in_layer(level, layout.texture, pixel.x / block.width, pixel.y / block.height)
+  mul_monotonic(pixel.layer + 1, layout.texture.layers, level.layer_bytes)
+}
+
+proof fn addresses_are_apart(layout: Layout, a: Pixel, b: Pixel) {
+  require layout.has_pixel(a), layout.has_pixel(b)
+
+  spec block = layout.texture.block
+  claim if layout.are_in_one_block(a, b) {
+    layout.address(a) == layout.address(b)
+  } else {
+    layout.address(a) + block.bytes <= layout.address(b)
+      or layout.address(b) + block.bytes <= layout.address(a)
+  }
+
+  address_is_in_layer(layout, a)
+  address_is_in_layer(layout, b)
+  if a.level == b.level {
+    level = layout.levels[a.level]
+    if a.layer == b.layer {
+      index_leads_back(level, a.x / block.width, a.y / block.height)
+      index_leads_back(level, b.x / block.width, b.y / block.height)
+      multiples_are_apart(
+        tiled_index(level, a.x / block.width, a.y / block.height),
+        tiled_index(level, b.x / block.width, b.y / block.height),
+        block.bytes,
+      )
+    } else {
+      multiples_are_apart(a.layer, b.layer, level.layer_bytes)
+    }
+  }
+}
+
+proof fn multiples_are_apart(a: Int, b: Int, step: Int) {
+  require step >= 0
+  claim a == b or a * step + step <= b * step or b * step + step <= a * step
+}
