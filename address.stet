@@ -31,18 +31,36 @@ pub fn Layout.offset_of(self, pixel: Pixel) -> Size? {
 
 // Returns what's stored at an offset, or none if it's padding or outside the texture.
 pub fn Layout.locate(self, offset: Int) -> Location? {
+  claim if result is some(Location { pixel, byte }) {
+    @has_pixel(pixel)
+      and 0 <= byte < @texture.block.bytes
+      and @address(pixel) + byte == offset
+      and pixel.x % @texture.block.width == 0
+      and pixel.y % @texture.block.height == 0
+  }
+
+  claim (result is not none)
+    == any number in 0..@levels.size { is_held_by(@levels[number], @texture, offset) }
+
+  claim never panics
+
   // The search starts at level 0, which has about three quarters of the bytes.
   number =
     try @levels.find_where(level => offset < level.start + @texture.layers * level.layer_bytes)
   level = @levels[number]
-  in_level = try Size.of(offset - level.start)
+  if offset < level.start { return none }
 
   block = @texture.block
+  in_level = offset - level.start
   in_layer = in_level % level.layer_bytes
   (column, row) = level.block_at(in_layer / block.bytes)
+  proof position_leads_back(level, in_layer / block.bytes)
   if column >= level.columns or row >= level.rows { return none }
 
   layer = in_level / level.layer_bytes
+  proof quotient_bound(in_level, level.layer_bytes, @texture.layers)
+  proof index_splits(column, 0, block.width)
+  proof index_splits(row, 0, block.height)
   pixel = Pixel { x: column * block.width, y: row * block.height, layer, level: number }
   Location { pixel, byte: in_layer % block.bytes }
 }
@@ -73,11 +91,18 @@ inline fn Level.index_of(self, column: Size, row: Size) -> Int {
 }
 
 // Returns the column and row that have this index. They may be past the level's edges.
-fn Level.block_at(self, index: Size) -> (Int, Int) {
+inline fn Level.block_at(self, index: Size) -> (Int, Int) {
+  proved require @pitch % @tile.width == 0
+  claim result.0 == column_at(self, index) and result.1 == row_at(self, index)
+
   // A band is one row of tiles, and a line is one row of blocks in a tile.
   band_blocks = @pitch * @tile.height
   line = (index % band_blocks) >> @tile.width.trailing_zeros()
   tile_column = line >> @tile.height.trailing_zeros()
+  prove line == index % band_blocks / @tile.width
+  prove tile_column == line / @tile.height
+  prove band_blocks == @pitch / @tile.width * @tile.height * @tile.width
+  proof remainder_of_multiple(index, @pitch / @tile.width * @tile.height, @tile.width)
   column = tile_column * @tile.width + (index & (@tile.width - 1))
   row = index / band_blocks * @tile.height + (line & (@tile.height - 1))
   (column, row)

@@ -27,6 +27,8 @@ pub fn Layout.picture_bytes(self, rect: Rect) -> Size fails RectError {
 // Copies a picture into a rectangle of the texture.
 pub fn Layout.write(self, edit memory: [u8], rect: Rect, picture: [u8], stride: Size? = none)
     fails RectError | BufferError {
+  claim if fails { memory == old memory }
+
   area = @area_of(rect)
   if memory.size < @size { fail BufferError.short_memory }
   picture_stride = area.checked_stride(stride, picture.size)
@@ -39,6 +41,8 @@ pub fn Layout.write(self, edit memory: [u8], rect: Rect, picture: [u8], stride: 
 // Copies a rectangle of the texture out to a picture.
 pub fn Layout.read(self, memory: [u8], rect: Rect, edit picture: [u8], stride: Size? = none)
     fails RectError | BufferError {
+  claim if fails { picture == old picture }
+
   area = @area_of(rect)
   if memory.size < @size { fail BufferError.short_memory }
   picture_stride = area.checked_stride(stride, picture.size)

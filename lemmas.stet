@@ -1,6 +1,11 @@
-// The steps behind the claims about addresses.
+// The steps behind the claims about sizes and addresses.
 
 part of miptile
+
+proof fn used_bytes_grow(shape: TileShape, texture: Texture, device: Device, few: Int, many: Int) {
+  require few <= many
+  claim used_bytes(shape, texture, device, few) <= used_bytes(shape, texture, device, many)
+}
 
 proof fn index_is_in_band(level: Level, column: Int, row: Int) {
   require 0 <= column < level.pitch, 0 <= row, level.pitch % level.tile.width == 0
@@ -29,17 +34,6 @@ proof fn index_is_in_layer(level: Level, texture: Texture, column: Int, row: Int
   )
   prove tiled_index(level, column, row) < padded_blocks(level)
   mul_monotonic(tiled_index(level, column, row) + 1, padded_blocks(level), texture.block.bytes)
-}
-
-spec fn column_at(level: Level, index: Int) -> Int {
-  TileShape { width, height } = level.tile
-  in_band = index % (level.pitch * height)
-  in_band / width / height * width + in_band % width
-}
-
-spec fn row_at(level: Level, index: Int) -> Int {
-  TileShape { width, height } = level.tile
-  index / (level.pitch * height) * height + index % (level.pitch * height) / width % height
 }
 
 proof fn index_leads_back(level: Level, column: Int, row: Int) {
@@ -104,4 +98,37 @@ proof fn addresses_are_apart(layout: Layout, a: Pixel, b: Pixel) {
 proof fn multiples_are_apart(a: Int, b: Int, step: Int) {
   require step >= 0
   claim a == b or a * step + step <= b * step or b * step + step <= a * step
+}
+
+proof fn position_leads_back(level: Level, index: Int) {
+  require index >= 0
+  claim column_at(level, index) >= 0 and row_at(level, index) >= 0
+  claim tiled_index(level, column_at(level, index), row_at(level, index)) == index
+
+  TileShape { width, height } = level.tile
+  in_band = index % (level.pitch * height)
+  index_splits(in_band / width / height, in_band % width, width)
+  index_splits(index / (level.pitch * height), in_band / width % height, height)
+}
+
+proof fn remainder_of_multiple(n: Int, times: Int, step: Int) {
+  require n >= 0, times >= 1, step >= 1
+  claim n % (times * step) % step == n % step
+
+  rest = n % (times * step)
+  division_is_unique(n, step, n / (times * step) * times + rest / step, rest % step)
+}
+
+proof fn block_is_held(layout: Layout, pixel: Pixel, byte: Int) {
+  require layout.has_pixel(pixel), 0 <= byte < layout.texture.block.bytes
+  claim is_held_by(layout.levels[pixel.level], layout.texture, layout.address(pixel) + byte)
+
+  level = layout.levels[pixel.level]
+  block = layout.texture.block
+  index = tiled_index(level, pixel.x / block.width, pixel.y / block.height)
+  address_is_in_layer(layout, pixel)
+  index_is_in_layer(level, layout.texture, pixel.x / block.width, pixel.y / block.height)
+  index_leads_back(level, pixel.x / block.width, pixel.y / block.height)
+  index_splits(index, byte, block.bytes)
+  index_splits(pixel.layer, index * block.bytes + byte, level.layer_bytes)
 }

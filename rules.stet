@@ -91,11 +91,6 @@ spec fn padded(length: Int, step: Int) -> Int {
   pieces(length, step) * step
 }
 
-proof fn used_bytes_grow(shape: TileShape, texture: Texture, device: Device, few: Int, many: Int) {
-  require few <= many
-  claim used_bytes(shape, texture, device, few) <= used_bytes(shape, texture, device, many)
-}
-
 pub spec fn Layout.has_pixel(self, pixel: Pixel) -> Bool {
   0 <= pixel.layer < @texture.layers
     and 0 <= pixel.level < @levels.size
@@ -121,4 +116,24 @@ spec fn tiled_index(level: Level, column: Int, row: Int) -> Int {
   TileShape { width, height } = level.tile
   in_band = (column / width * height + row % height) * width + column % width
   row / height * (level.pitch * height) + in_band
+}
+
+// These two undo tiled_index.
+spec fn column_at(level: Level, index: Int) -> Int {
+  TileShape { width, height } = level.tile
+  in_band = index % (level.pitch * height)
+  in_band / width / height * width + in_band % width
+}
+
+spec fn row_at(level: Level, index: Int) -> Int {
+  TileShape { width, height } = level.tile
+  index / (level.pitch * height) * height + index % (level.pitch * height) / width % height
+}
+
+// Whether the offset is in one of this level's blocks.
+spec fn is_held_by(level: Level, texture: Texture, offset: Int) -> Bool {
+  index = (offset - level.start) % level.layer_bytes / texture.block.bytes
+  level.start <= offset < end_of(level, texture)
+    and column_at(level, index) < level.columns
+    and row_at(level, index) < level.rows
 }
