@@ -23,7 +23,6 @@ pub proof fn offset_leads_back(layout: Layout, pixel: Pixel, byte: Size) {
   }
 
   if layout.has_pixel(pixel) {
-    address_is_in_layer(layout, pixel)
     block_is_held(layout, pixel, byte)
     if layout.locate(layout.address(pixel) + byte) is some(found) {
       addresses_are_apart(layout, found.pixel, pixel)

@@ -80,7 +80,6 @@ pub fn Layout.new(texture: Texture, device: Device) -> Layout fails LayoutError 
 
   var best: Layout? = none, is_any_permitted = false
   for at, shape in device.tile_shapes {
-    invariant if best is some(smallest) { is_layout_of(smallest, texture, device) }
     invariant if best is some(smallest) {
       is_any_permitted
         and device.tile_shapes.has(smallest.tile)
@@ -128,9 +127,6 @@ fn lay_out(
     invariant every level in levels {
       is_level_of(level, texture) and end_of(level, texture) <= end
     }
-
-    invariant are_in_order(levels, texture)
-    invariant every at, level in levels { has_size_of(level, texture, at) }
 
     proof used_bytes_grow(tile, texture, device, number + 1, level_count)
     level = try place_level(texture, number, device, tile, end)

@@ -2,11 +2,13 @@
 
 part of miptile
 
+// So once the first levels are too large, the whole texture is.
 proof fn used_bytes_grow(shape: TileShape, texture: Texture, device: Device, few: Int, many: Int) {
   require few <= many
   claim used_bytes(shape, texture, device, few) <= used_bytes(shape, texture, device, many)
 }
 
+// A block's place in its row of tiles is before the end of that row.
 proof fn index_is_in_band(level: Level, column: Int, row: Int) {
   require 0 <= column < level.pitch, 0 <= row, level.pitch % level.tile.width == 0
 
@@ -16,8 +18,6 @@ proof fn index_is_in_band(level: Level, column: Int, row: Int) {
   claim 0 <= line and 0 <= line * width + column % width < level.pitch * height
 
   prove column / width < level.pitch / width
-  mul_monotonic(column / width + 1, level.pitch / width, height)
-  mul_monotonic(line + 1, level.pitch / width * height, width)
 }
 
 proof fn index_is_in_layer(level: Level, texture: Texture, column: Int, row: Int) {
@@ -26,16 +26,14 @@ proof fn index_is_in_layer(level: Level, texture: Texture, column: Int, row: Int
   claim (tiled_index(level, column, row) + 1) * texture.block.bytes <= level.layer_bytes
 
   index_is_in_band(level, column, row)
-  prove row / level.tile.height < pieces(level.rows, level.tile.height)
   mul_monotonic(
     row / level.tile.height + 1,
     pieces(level.rows, level.tile.height),
     level.pitch * level.tile.height,
   )
-  prove tiled_index(level, column, row) < padded_blocks(level)
-  mul_monotonic(tiled_index(level, column, row) + 1, padded_blocks(level), texture.block.bytes)
 }
 
+// So different blocks of a layer have different indexes.
 proof fn index_leads_back(level: Level, column: Int, row: Int) {
   require 0 <= column < level.pitch, 0 <= row, level.pitch % level.tile.width == 0
   claim column_at(level, tiled_index(level, column, row)) == column
@@ -63,9 +61,9 @@ proof fn address_is_in_layer(layout: Layout, pixel: Pixel) {
     <= end_of(level, layout.texture)
 
   index_is_in_layer(level, layout.texture, pixel.x / block.width, pixel.y / block.height)
-  mul_monotonic(pixel.layer + 1, layout.texture.layers, level.layer_bytes)
 }
 
+// Two blocks are in different levels, or else in different layers, or else have different indexes.
 proof fn addresses_are_apart(layout: Layout, a: Pixel, b: Pixel) {
   require layout.has_pixel(a), layout.has_pixel(b)
 
@@ -100,6 +98,7 @@ proof fn multiples_are_apart(a: Int, b: Int, step: Int) {
   claim a == b or a * step + step <= b * step or b * step + step <= a * step
 }
 
+// The other direction of index_leads_back.
 proof fn position_leads_back(level: Level, index: Int) {
   require index >= 0
   claim column_at(level, index) >= 0 and row_at(level, index) >= 0
@@ -114,11 +113,9 @@ proof fn position_leads_back(level: Level, index: Int) {
 proof fn remainder_of_multiple(n: Int, times: Int, step: Int) {
   require n >= 0, times >= 1, step >= 1
   claim n % (times * step) % step == n % step
-
-  rest = n % (times * step)
-  division_is_unique(n, step, n / (times * step) * times + rest / step, rest % step)
 }
 
+// No byte of a block is taken for padding.
 proof fn block_is_held(layout: Layout, pixel: Pixel, byte: Int) {
   require layout.has_pixel(pixel), 0 <= byte < layout.texture.block.bytes
   claim is_held_by(layout.levels[pixel.level], layout.texture, layout.address(pixel) + byte)
@@ -127,7 +124,6 @@ proof fn block_is_held(layout: Layout, pixel: Pixel, byte: Int) {
   block = layout.texture.block
   index = tiled_index(level, pixel.x / block.width, pixel.y / block.height)
   address_is_in_layer(layout, pixel)
-  index_is_in_layer(level, layout.texture, pixel.x / block.width, pixel.y / block.height)
   index_leads_back(level, pixel.x / block.width, pixel.y / block.height)
   index_splits(index, byte, block.bytes)
   index_splits(pixel.layer, index * block.bytes + byte, level.layer_bytes)
