@@ -15,6 +15,11 @@ test "the shape, size and levels are the plain version's" (seed: u64) {
   expect layout.levels.map(level => (Int(level.width), Int(level.height))) == level_sizes(texture)
   for number, level in layout.levels {
     expect model.owners.find_where(owner => owner?.level == number) == level.start
+    expect model.owners.find_where(owner => owner?.level == number and owner?.layer == 1)
+      == if texture.layers > 1 { level.start + level.layer_bytes } else { none }
+
+    bytes = model.owners.count(owner => owner?.level == number and owner?.layer == 0)
+    expect level.is_in_tail == (bytes <= device.tiny_level_bytes)
   }
 }
 
