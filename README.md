@@ -1,2 +1,78 @@
 # miptile
-Lays out a texture's layers and mip levels in memory tiles. SPEC.md says what it's for.
+A Stet package that lays out a texture's layers and mip levels (its shrinking copies) in memory tiles. It chooses the tile shape, packs the tiny levels into a shared tail, converts pixels to offsets and back, copies rectangles, and lists the pages that they touch. The memory is yours: any `[u8]` that begins on a page boundary.
+
+Add it with `stet add PATH/TO/THIS/FOLDER gfx/miptile`, and then:
+
+```stet
+import gfx/miptile { Block, Layout, Pixel, Rect, Texture, headset }
+
+fn main() {
+  // Two eyes of 4-byte pixels, with every level down to 1 by 1.
+  texture = Texture { width: 1832, height: 1920, block: Block { bytes: 4 }, layers: 2 }
+  layout = Layout(texture, headset)
+  var memory = List.filled(layout.size, u8(0))
+
+  cursor = Rect { x: 500, y: 300, width: 24, height: 24, layer: 1 }
+  layout.write(edit memory, cursor, List.filled(layout.picture_bytes(cursor), u8(255)))
+  Console.print("{layout.pages(cursor)}")  // [3941, 3942, 4056, 4057]
+
+  offset = layout.offset_of(Pixel { x: 510, y: 310, layer: 1 }) else panic("it's in the picture")
+  Console.print("{memory[offset]}")  // 255
+}
+```
+
+demo/main.stet is a longer one. Build it with `stet build demo/main.stet -o tmp/demo`, and run `tmp/demo`.
+
+| Call | What it does |
+|-|-|
+| `Layout(texture, device)` | Lays a texture out. Read the result's `size`, `tile` and `levels`. It fails if there are too many levels, if no shape is permitted, or if it needs over 2^56 bytes. |
+| `offset_of(pixel)` | Returns the offset of the pixel's block, or none if there's no such pixel. |
+| `locate(offset)` | Returns the block's top left pixel and the byte within the block, or none for padding or an offset outside the memory. |
+| `write(edit memory, rect, picture, stride)` | Copies a picture into a rectangle. |
+| `read(memory, rect, edit picture, stride)` | Copies a rectangle out to a picture. |
+| `pages(rect)` | Returns the numbers of the pages that hold the rectangle's bytes, in rising order. |
+| `whole(layer, level)` | Returns the rectangle that covers one layer of a level. |
+| `picture_bytes(rect)` | Returns the size of a rectangle's picture, with no gap between rows. |
+
+Coordinates count the pixels of their own level. A rectangle is refused unless it's inside that level, with each edge between blocks or at the level's edge. A picture is the rectangle's blocks in plain rows, which begin `stride` bytes apart. Leave the stride out if there's no gap between them.
+
+## The layout
+- A **block** can have any width, height and size, such as `Block { width: 6, height: 5, bytes: 16 }`.
+- Each **level** is half as wide and high as the last, rounded down but at least 1. Levels are stored from the largest to the smallest, each with its layers one after another.
+- A layer is a grid of whole **tiles**, in rows, and a tile holds its blocks in rows.
+- The tiny levels of all the layers come last, as plain rows, in one **tail**. The total is rounded up to whole tiles, and then to whole pages.
+
+`headset` is an invented device. For another, make a `Device`, or change a rule, as in `Device { ..headset, page_bytes: 16_384 }`.
+
+| Rule | Meaning | `headset` |
+|-|-|-|
+| `page_bytes` | The size of a page | 4096 |
+| `tile_shapes` | Widths and heights in blocks, which are powers of two. The earliest wins a tie | 15 shapes |
+| `min_tile_bytes`, `max_tile_bytes` | A shape is permitted if its tile has a size in this range | 4096, 16,384 |
+| `tiny_level_bytes` | A level goes in the tail if one layer of it has at most this many bytes | 2048 |
+| `tail_alignment` | Each picture in the tail starts at a multiple of this, and is padded to one | 64 |
+
+## Speed
+A copy goes through memory in order, a tile's row at a time, or in a single run where neither side has gaps. These are the best times on one core of a busy server, for the texture above:
+
+| Call | Time |
+|-|-|
+| Writing or reading a whole eye (14 MB) | 1.2 to 1.3 ms, where a plain copy takes 1.2 ms |
+| Writing 100 by 100 pixels, and listing their pages | 2 µs, and 0.15 µs |
+| `offset_of`, and `locate` | 6 ns, and 12 ns |
+
+bench/main.stet measures these, and is built as the demo is.
+
+## What's proved
+For every texture and device:
+- The chosen shape is a permitted one, and no permitted shape would take less memory. A texture is refused only for the three reasons above.
+- Every pixel of every layer and level has an offset, and its whole block is inside the memory. No two blocks share a byte.
+- Each byte of a block leads back to that block, and whatever `locate` finds leads back to its offset. Neither call can panic.
+- A `write` or `read` that's refused changes nothing.
+
+## What's only tested
+- A `write` stores the whole rectangle and changes nothing outside it, and a `read` fetches it and changes nothing else in the picture.
+- The listed pages are exactly those touched.
+- Which rectangles and buffers are refused, which shape wins a tie, and exactly where each level starts.
+
+The tests compare the package with a plain version that lists the owner of every byte (tests/model.tests), on small random textures and devices. test/large.stet runs it on textures of up to 250 MB. In laying out, copying and listing pages, the indexes and sums that aren't proved are checked as they run.

@@ -1,5 +1,10 @@
 // Lays out a texture's layers and mip levels in memory tiles.
+//
+// `Layout(texture, device)` chooses a tile shape and places every level. Its methods then convert
+// between pixels and offsets, copy rectangles in and out of memory that you own, and list the pages
+// that a rectangle touches.
 
 pub module
 
-part texture, device, layout, address, rect, copying, pages, rules, laws, lemmas
+part texture, device, layout, address, rect, copying, pages
+part rules, laws, lemmas  // These are only for proofs.
