@@ -1,4 +1,6 @@
-import miptile { Block, BufferError, Device, Layout, Rect, RectError, Texture, TileShape, headset }
+import miptile {
+  Block, BufferError, Device, Layout, Pixel, Rect, RectError, Texture, TileShape, headset,
+}
 import random
 
 import ./model { model_of }
@@ -106,19 +108,66 @@ test "only a layer and a level that exist have a whole rectangle" {
   expect compressed().whole(level: 4) fails :outside
 }
 
-// Some sizes of row have a loop of their own.
+// Some sizes of row have a loop of their own. The widest row in a tile of `headset` has 2048 bytes.
 test "rows of every size are copied whole, and no further" {
-  device = Device { ..headset, tile_shapes: [TileShape { width: 256, height: 16 }] }
-  layout = Layout(Texture { width: 256, height: 16, block: Block { bytes: 1 }, levels: 1 }, device)
+  device = Device { ..headset, tile_shapes: [TileShape { width: 4096, height: 4 }] }
+  layout = Layout(Texture { width: 4096, height: 5, block: Block { bytes: 1 }, levels: 1 }, device)
   var rng = random.new(1)
   before = noise(edit rng, layout.size)
-  for width in 1..=160 {
+  source = noise(edit rng, 3 * 2100)
+  for width in 1..=2100 {
     rect = Rect { x: 5, y: 1, width, height: 3 }
-    picture = noise(edit rng, 3 * width)
+    picture = source[..3 * width]
     var memory = copy before, expected = copy before, read_back = List.filled(picture.size, u8(0))
-    for at, byte in picture { expected[(1 + at / width) * 256 + 5 + at % width] = byte }
+    for row in 0..3 {
+      expected[(1 + row) * 4096 + 5..][..width].copy_from(picture[row * width..][..width])
+    }
+
     layout.write(edit memory, rect, picture)
     layout.read(memory, rect, edit read_back)
     expect memory == expected and read_back == picture
+  }
+}
+
+// Writes and reads a rectangle of blocks that are single pixels, and compares each with
+// `offset_of`.
+fn expect_copied(layout: Layout, rect: Rect) {
+  bytes = layout.texture.block.bytes
+  var rng = random.new(1)
+  picture = noise(edit rng, rect.width * rect.height * bytes)
+  var memory = List.filled(layout.size, u8(0))
+  var expected = copy memory, read_back = List.filled(picture.size, u8(0))
+  for at, block in picture.chunks(bytes) {
+    pixel = Pixel { x: rect.x + at % rect.width, y: rect.y + at / rect.width }
+    offset = layout.offset_of(pixel) else panic("it's in the picture")
+    expected[offset..][..bytes].copy_from(block)
+  }
+
+  layout.write(edit memory, rect, picture)
+  layout.read(memory, rect, edit read_back)
+  expect memory == expected and read_back == picture
+}
+
+test "an ordinary texture, whose tiles have rows of 256 bytes, is copied whole" {
+  layout =
+    Layout(Texture { width: 256, height: 256, block: Block { bytes: 4 }, levels: 1 }, headset)
+  expect layout.tile.width == 64
+  expect_copied(layout, layout.whole())
+}
+
+test "a copy crosses tiles of each of the headset's shapes, with every size of block" {
+  for shape in headset.tile_shapes {
+    for bytes in 1..=64 {
+      texture = Texture {
+        width: 3 * shape.width,
+        height: 2 * shape.height,
+        block: Block { bytes },
+        levels: 1,
+      }
+
+      device = Device { ..headset, tile_shapes: [shape] }
+      layout = Layout(texture, device) catch :no_permitted_shape { continue }
+      expect_copied(layout, Rect { x: 1, y: shape.height - 2, width: texture.width - 2, height: 4 })
+    }
   }
 }
