@@ -69,3 +69,11 @@ test "the last pixel of the largest texture is on the last page" {
   corner = Rect { x: texture.width - 1, y: texture.height - 1, width: 1, height: 1 }
   expect Layout(texture, headset).pages(corner) == [(1 << 44) - 1]
 }
+
+test "a layer or a level that starts past 4 GB has its own pages" {
+  texture = Texture { width: 4096, height: 4096, block: Block { bytes: 4 }, layers: 65, levels: 2 }
+  layout = Layout(texture, headset)
+  corner = Rect { x: 0, y: 0, width: 1, height: 1 }
+  expect layout.pages(Rect { ..corner, layer: 64 }) == [64 << 14]
+  expect layout.pages(Rect { ..corner, level: 1 }) == [65 << 14]
+}

@@ -1,0 +1,67 @@
+// Copies rectangles whose offsets don't fit in 32 bits, in memory and in the picture.
+//
+// The buffers are large, but few of their pages are touched, so little of them is ever mapped.
+
+import miptile { Block, Layout, Pixel, Rect, Texture, headset }
+
+const four_gb = 1 << 32
+
+fn verify(holds: Bool, what: Str) {
+  if not holds { panic("wrong: {what}") }
+}
+
+// Writes a rectangle whose pixels all differ, finds each by `offset_of`, and reads them back.
+fn check_copy(layout: Layout, rect: Rect, stride: Size) {
+  var memory = List.filled(layout.size, u8(0))
+  var picture = List.filled((rect.height - 1) * stride + 4 * rect.width, u8(0))
+  var read_back = List.filled(picture.size, u8(0))
+  for y in 0..rect.height {
+    for x in 0..rect.width {
+      picture[y * stride + 4 * x..][..4].copy_from([u8(x), u8(y), 1, 2])
+    }
+  }
+
+  layout.write(edit memory, rect, picture, stride)
+  layout.read(memory, rect, edit read_back, stride)
+
+  var pages = List<Size>()
+  for y in 0..rect.height {
+    for x in 0..rect.width {
+      pixel = Pixel { x: rect.x + x, y: rect.y + y, layer: rect.layer, level: rect.level }
+      offset = layout.offset_of(pixel) else panic("no offset")
+      verify(memory[offset..][..4] == [u8(x), u8(y), 1, 2], "a pixel that was written")
+      verify(read_back[y * stride + 4 * x..][..4] == [u8(x), u8(y), 1, 2], "a pixel that was read")
+      pages.push_unique(offset / layout.page_bytes)
+    }
+  }
+
+  verify(layout.pages(rect) == pages.sorted(), "the pages")
+}
+
+// The rectangle crosses tiles in both directions.
+fn check_past_4gb(layout: Layout, x: Int, y: Int, layer: Int, level: Int) {
+  first = layout.offset_of(Pixel { x, y, layer, level }) else panic("no offset")
+  verify(first >= four_gb, "where the rectangle begins")
+  check_copy(layout, Rect { x, y, width: 70, height: 70, layer, level }, 280)
+}
+
+fn main() {
+  rgba = Block { bytes: 4 }
+
+  // A layer, a level and the tail that start past 4 GB.
+  layered = Layout(Texture { width: 4096, height: 4096, block: rgba, layers: 65 }, headset)
+  check_past_4gb(layered, 30, 30, layer: 64, level: 0)
+  check_past_4gb(layered, 30, 30, layer: 0, level: 1)
+  check_copy(layered, layered.whole(layer: 64, level: 8), 64)
+
+  // Rows that are more than 4 GB into their own layer.
+  tall = Layout(Texture { width: 1 << 15, height: 33_000, block: rgba, levels: 1 }, headset)
+  check_past_4gb(tall, 30, 32_800, layer: 0, level: 0)
+
+  // The picture's rows from 128 on start past 4 GB. Some are in the middle of a tile.
+  small = Layout(Texture { width: 256, height: 256, block: rgba, levels: 1 }, headset)
+  check_copy(small, Rect { x: 30, y: 30, width: 70, height: 170 }, 1 << 25)
+
+  // The stride alone is more than 4 GB.
+  check_copy(small, Rect { x: 30, y: 0, width: 70, height: 2 }, four_gb + 8)
+}
