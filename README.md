@@ -47,7 +47,7 @@ Coordinates count the pixels of their own level. A rectangle is refused unless i
 | Rule | Meaning | `headset` |
 |-|-|-|
 | `page_bytes` | The size of a page | 4096 |
-| `tile_shapes` | Widths and heights in blocks, which are powers of two. The earliest wins a tie | 15 shapes |
+| `tile_shapes` | Widths and heights in blocks, which are powers of two. The earliest wins a tie | 128x128, 128x64, 64x64, 128x32, 32x128, 64x32, 32x64, 32x32, 64x16, 16x64, 32x16, 16x32, 16x16, 32x8, 8x32 |
 | `min_tile_bytes`, `max_tile_bytes` | A shape is permitted if its tile has a size in this range | 4096, 16,384 |
 | `tiny_level_bytes` | A level goes in the tail if one layer of it has at most this many bytes | 2048 |
 | `tail_alignment` | Each picture in the tail starts at a multiple of this, and is padded to one | 64 |
