@@ -35,3 +35,38 @@ pub proof fn location_leads_back(layout: Layout, offset: Int) {
     layout.offset_of(found.pixel) == offset - found.byte
   }
 }
+
+// This is the order of blocks that README.md gives, in terms of what a caller can read of a layout.
+pub proof fn blocks_are_in_tiles(layout: Layout, pixel: Pixel) {
+  require layout.has_pixel(pixel)
+
+  spec level = layout.levels[pixel.level]
+  spec block = layout.texture.block
+  spec tile = layout.tile
+  spec column = pixel.x / block.width
+  spec row = pixel.y / block.height
+  spec columns = pieces(level.width, block.width)
+  spec tiles_before = row / tile.height * pieces(columns, tile.width) + column / tile.width
+  spec blocks_before = if level.is_in_tail {
+    row * columns + column
+  } else {
+    tiles_before * tile.width * tile.height + row % tile.height * tile.width + column % tile.width
+  }
+
+  claim layout.offset_of(pixel)
+    == level.start + pixel.layer * level.layer_bytes + blocks_before * block.bytes
+
+  prove tiled_index(level, column, row) == blocks_before
+}
+
+// So no tiled level comes between two tiny ones.
+pub proof fn there_is_one_tail(texture: Texture, device: Device, earlier: Size, later: Size) {
+  require earlier <= later
+  claim if Layout(texture, device) returns layout {
+    if later < layout.levels.size and layout.levels[earlier].is_in_tail {
+      layout.levels[later].is_in_tail
+    }
+  }
+
+  if later < levels_asked(texture) <= full_chain(texture) { levels_shrink(texture, earlier, later) }
+}

@@ -22,6 +22,9 @@ pub type Layout {
   }
   claim are_in_order(@levels, @texture)
 
+  // Addresses use the tile that the layout reports, except in the tail.
+  claim every level in @levels { uses_tile(level, @tile) }
+
 pub type Level {
   // These are in pixels.
   pub readonly width: Count,
@@ -125,7 +128,11 @@ fn lay_out(
   for number in 0..level_count {
     invariant end == used_bytes(tile, texture, device, number) and levels.size == number
     invariant every level in levels {
-      is_level_of(level, texture) and end_of(level, texture) <= end
+      is_level_of(level, texture) and end_of(level, texture) <= end and uses_tile(level, tile)
+    }
+
+    invariant every at, level in levels {
+      is_placed(level, tile, texture, device, at, used_bytes(tile, texture, device, at))
     }
 
     proof used_bytes_grow(tile, texture, device, number + 1, level_count)
@@ -159,6 +166,10 @@ fn place_level(
 
   claim if result is some(level) {
     level.start >= used and is_level_of(level, texture) and has_size_of(level, texture, number)
+  }
+
+  claim if result is some(level) {
+    uses_tile(level, shape) and is_placed(level, shape, texture, device, number, used)
   }
 
   (width, height) = texture.pixels_at(number)

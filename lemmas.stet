@@ -8,6 +8,21 @@ proof fn used_bytes_grow(shape: TileShape, texture: Texture, device: Device, few
   claim used_bytes(shape, texture, device, few) <= used_bytes(shape, texture, device, many)
 }
 
+proof fn levels_shrink(texture: Texture, earlier: LevelNumber, later: LevelNumber) {
+  require earlier <= later
+  claim plain_bytes(texture, later) <= plain_bytes(texture, earlier)
+
+  side_shrinks(texture.width, texture.block.width, earlier, later)
+  side_shrinks(texture.height, texture.block.height, earlier, later)
+}
+
+proof fn side_shrinks(side: Count, block_side: Count, earlier: LevelNumber, later: LevelNumber) {
+  require earlier <= later
+  claim 0 <= pieces(halved(side, later), block_side) <= pieces(halved(side, earlier), block_side)
+
+  prove side >> later <= side >> earlier
+}
+
 // A block's place in its row of tiles is before the end of that row.
 proof fn index_is_in_band(level: Level, column: Int, row: Int) {
   require 0 <= column < level.pitch, 0 <= row, level.pitch % level.tile.width == 0

@@ -33,10 +33,9 @@ spec fn end_of_level(
   block = texture.block
   columns = pieces(halved(texture.width, level), block.width)
   rows = pieces(halved(texture.height, level), block.height)
-  plain_bytes = columns * rows * block.bytes
-  if plain_bytes <= device.tiny_level_bytes {
-    padded(used, device.tail_alignment)
-      + padded(plain_bytes, device.tail_alignment) * texture.layers
+  bytes = plain_bytes(texture, level)
+  if bytes <= device.tiny_level_bytes {
+    padded(used, device.tail_alignment) + padded(bytes, device.tail_alignment) * texture.layers
   } else {
     used + padded(columns, shape.width) * padded(rows, shape.height) * block.bytes * texture.layers
   }
@@ -47,7 +46,41 @@ pub spec fn is_layout_of(layout: Layout, texture: Texture, device: Device) -> Bo
   layout.texture == texture
     and layout.page_bytes == device.page_bytes
     and layout.levels.size == levels_asked(texture)
-    and every number, level in layout.levels { has_size_of(level, texture, number) }
+    and every number, level in layout.levels {
+      used = used_bytes(layout.tile, texture, device, number)
+      has_size_of(level, texture, number)
+        and is_placed(level, layout.tile, texture, device, number, used)
+    }
+}
+
+// Whether a level is in the tail just when the device says so, and follows the first `used` bytes
+// with no more padding than the device asks for.
+spec fn is_placed(
+  level: Level,
+  shape: TileShape,
+  texture: Texture,
+  device: Device,
+  number: Int,
+  used: Int,
+) -> Bool {
+  level.is_in_tail == (plain_bytes(texture, number) <= device.tiny_level_bytes)
+    and level.start == (if level.is_in_tail { padded(used, device.tail_alignment) } else { used })
+    and end_of(level, texture) == end_of_level(shape, texture, device, number, used)
+}
+
+spec fn uses_tile(level: Level, shape: TileShape) -> Bool {
+  if level.is_in_tail {
+    level.tile.width == 1 and level.tile.height == 1
+  } else {
+    level.tile == shape
+  }
+}
+
+// The bytes in one layer of a level, with no padding.
+spec fn plain_bytes(texture: Texture, level: Int) -> Int {
+  columns = pieces(halved(texture.width, level), texture.block.width)
+  rows = pieces(halved(texture.height, level), texture.block.height)
+  columns * rows * texture.block.bytes
 }
 
 spec fn has_size_of(level: Level, texture: Texture, number: Int) -> Bool {
