@@ -76,7 +76,19 @@ pub fn Layout.new(texture: Texture, device: Device) -> Layout fails LayoutError 
     }
   }
 
+  // Of the shapes that tie, the device's earliest wins.
+  claim if succeeds {
+    every at, shape in device.tile_shapes {
+      if is_permitted(shape, texture, device)
+          and total_bytes(shape, texture, device) == result.size {
+        device.tile_shapes[..at + 1].has(result.tile)
+      }
+    }
+  }
+
   claim if succeeds { is_layout_of(result, texture, device) }
+  claim never panics
+  claim terminates
 
   level_count = texture.levels else texture.max_levels()
   if level_count > texture.max_levels() { fail :too_many_levels }
@@ -95,6 +107,16 @@ pub fn Layout.new(texture: Texture, device: Device) -> Layout fails LayoutError 
         total_bytes(tried, texture, device)
           >= if best is some(smallest) { Int(smallest.size) } else { (1 << 56) + 1 }
       }
+    }
+
+    invariant if best is some(smallest) {
+      device.tile_shapes[..at].has(smallest.tile)
+        and every earlier, tried in device.tile_shapes[..at] {
+          if is_permitted(tried, texture, device)
+              and total_bytes(tried, texture, device) == smallest.size {
+            device.tile_shapes[..earlier + 1].has(smallest.tile)
+          }
+        }
     }
 
     tile_bytes = device.tile_bytes(shape, texture.block) else continue
