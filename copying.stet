@@ -20,13 +20,19 @@ BufferError is Shown {
 
 // Returns the size of a rectangle's picture, with no gap between rows.
 pub fn Layout.picture_bytes(self, rect: Rect) -> Size fails RectError {
+  claim succeeds == @accepts(rect)
+  claim if succeeds { result == @picture_rows(rect) * @picture_row_bytes(rect) }
+  claim never panics
+
   area = @area_of(rect)
+  proof picture_fits_in_layer(area)
   area.rows() * area.row_bytes()
 }
 
 // Copies a picture into a rectangle of the texture.
 pub fn Layout.write(self, edit memory: [u8], rect: Rect, picture: [u8], stride: Size? = none)
     fails RectError | BufferError {
+  claim succeeds == @can_copy(rect, memory.size, picture.size, stride)
   claim if fails { memory == old memory }
 
   area = @area_of(rect)
@@ -41,6 +47,7 @@ pub fn Layout.write(self, edit memory: [u8], rect: Rect, picture: [u8], stride: 
 // Copies a rectangle of the texture out to a picture.
 pub fn Layout.read(self, memory: [u8], rect: Rect, edit picture: [u8], stride: Size? = none)
     fails RectError | BufferError {
+  claim succeeds == @can_copy(rect, memory.size, picture.size, stride)
   claim if fails { picture == old picture }
 
   area = @area_of(rect)
@@ -54,6 +61,11 @@ pub fn Layout.read(self, memory: [u8], rect: Rect, edit picture: [u8], stride: S
 
 // Returns the stride to use, if a picture of this size has room for the area with it.
 fn Area.checked_stride(self, given: Size?, picture_size: Size) -> Size fails BufferError {
+  spec wanted = given else @width()
+  claim succeeds == rows_fit(@height(), @width(), wanted, picture_size)
+  claim if succeeds { result == wanted }
+  claim never panics
+
   stride = given else @row_bytes()
   if stride < @row_bytes() { fail :short_stride }
   if @is_empty() { return stride }

@@ -5,6 +5,8 @@ part of miptile
 // Returns the pages that hold any of the rectangle's bytes, in rising order and each once. Page n
 // begins at offset `n * page_bytes`.
 pub fn Layout.pages(self, rect: Rect) -> List<Size> fails RectError {
+  claim succeeds == @accepts(rect)
+
   area = @area_of(rect)
   page_shift = @page_bytes.trailing_zeros()
   var pages = List<Size>()

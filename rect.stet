@@ -26,6 +26,8 @@ type Area {
   right: Size,
   bottom: Size,
 }
+  claim @left <= @right <= @level.pitch and @top <= @bottom <= @level.rows
+  claim @level.pitch % @level.tile.width == 0 and @layer_end() <= 1 << 56
 
 // A part of an area whose rows are evenly spaced in memory, `stride` bytes apart.
 type Patch {
@@ -41,16 +43,36 @@ type Patch {
 
 // Returns the rectangle that covers one layer of a level.
 pub fn Layout.whole(self, layer: Int = 0, level: Int = 0) -> Rect fails RectError {
+  claim succeeds == (0 <= layer < @texture.layers and 0 <= level < @levels.size)
+  claim if succeeds {
+    @accepts(result) and every pixel: Pixel {
+      result.has(pixel) == (@has_pixel(pixel) and pixel.layer == layer and pixel.level == level)
+    }
+  }
+
+  claim never panics
+
   found = @find_level(layer, level) else fail :outside
   Rect { x: 0, y: 0, width: found.width, height: found.height, layer, level }
 }
 
 fn Layout.area_of(self, rect: Rect) -> Area fails RectError {
+  claim succeeds == @accepts(rect)
+  claim if succeeds { result.is_of(self, rect) and result.layer_end() <= @size }
+  claim if succeeds {
+    result.width() == @picture_row_bytes(rect) and result.height() == @picture_rows(rect)
+  }
+
+  claim never panics
+
   level = @find_level(rect.layer, rect.level) else fail :outside
   if not is_within(rect.x, rect.width, level.width) { fail :outside }
   if not is_within(rect.y, rect.height, level.height) { fail :outside }
 
   block = @texture.block
+  proof layer_is_in_memory(self, rect.layer, rect.level)
+  proof span_in_blocks(rect.x, rect.x + rect.width, block.width, level.width)
+  proof span_in_blocks(rect.y, rect.y + rect.height, block.height, level.height)
   Area {
     level,
     layer_start: level.start + rect.layer * level.layer_bytes,
@@ -68,12 +90,23 @@ fn is_within(start: Int, length: Int, limit: Count) -> Bool {
 
 // Converts one edge of a rectangle from pixels to blocks.
 fn blocks_before(edge: Size, block_side: Count, level_side: Count) -> Size fails RectError {
+  claim succeeds == (edge % block_side == 0 or edge == level_side)
+  claim if succeeds { result == pieces(edge, block_side) }
+
   if edge % block_side != 0 and edge != level_side { fail :splits_block }
   edge.ceil_div(block_side)
 }
 
 fn Area.rows(self) -> Size { @bottom - @top }
-fn Area.row_bytes(self) -> Size { (@right - @left) * @block_bytes }
+
+fn Area.row_bytes(self) -> Size {
+  claim result == @width()
+  claim never panics
+
+  proof picture_fits_in_layer(self)
+  (@right - @left) * @block_bytes
+}
+
 fn Area.is_empty(self) -> Bool { @left == @right or @top == @bottom }
 
 // Visits patches that make up the area, from the lowest offset to the highest. None is empty.

@@ -1,0 +1,60 @@
+// The terms that the claims about rectangles are written in. They go by pixels and their addresses,
+// and know nothing of how the code cuts a rectangle up.
+
+part of miptile
+
+pub spec fn Rect.has(self, pixel: Pixel) -> Bool {
+  pixel.layer == @layer
+    and pixel.level == @level
+    and @x <= pixel.x < @x + @width
+    and @y <= pixel.y < @y + @height
+}
+
+// Whether a rectangle is inside a level, with each edge between blocks or at the level's edge.
+pub spec fn Layout.accepts(self, rect: Rect) -> Bool {
+  level = @levels.get(rect.level) else return false
+  0 <= rect.layer < @texture.layers
+    and is_span(rect.x, rect.x + rect.width, @texture.block.width, level.width)
+    and is_span(rect.y, rect.y + rect.height, @texture.block.height, level.height)
+}
+
+spec fn is_span(start: Int, end: Int, block_side: Count, level_side: Count) -> Bool {
+  0 <= start <= end <= level_side
+    and (start % block_side == 0 or start == level_side)
+    and (end % block_side == 0 or end == level_side)
+}
+
+pub spec fn Layout.picture_rows(self, rect: Rect) -> Int {
+  pieces(rect.height, @texture.block.height)
+}
+
+pub spec fn Layout.picture_row_bytes(self, rect: Rect) -> Int {
+  pieces(rect.width, @texture.block.width) * @texture.block.bytes
+}
+
+pub spec fn Layout.picture_stride(self, rect: Rect, given: Size?) -> Int {
+  if given is some(stride) { stride } else { @picture_row_bytes(rect) }
+}
+
+// Whether `write` and `read` have to accept a rectangle, with buffers of these sizes.
+pub spec fn Layout.can_copy(
+  self,
+  rect: Rect,
+  memory_size: Int,
+  picture_size: Int,
+  stride: Size?,
+) -> Bool {
+  @accepts(rect)
+    and memory_size >= @size
+    and rows_fit(
+      @picture_rows(rect),
+      @picture_row_bytes(rect),
+      @picture_stride(rect, stride),
+      picture_size,
+    )
+}
+
+// Whether rows that begin `stride` bytes apart don't overlap, and end within `size` bytes.
+spec fn rows_fit(rows: Int, row_bytes: Int, stride: Int, size: Int) -> Bool {
+  row_bytes <= stride and (rows == 0 or row_bytes == 0 or (rows - 1) * stride + row_bytes <= size)
+}
