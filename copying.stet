@@ -38,10 +38,13 @@ pub fn Layout.write(self, edit memory: [u8], rect: Rect, picture: [u8], stride: 
   area = @area_of(rect)
   if memory.size < @size { fail BufferError.short_memory }
   picture_stride = area.checked_stride(stride, picture.size)
-  area.each_patch(patch => {
-    in_picture = picture[patch.picture_offset(picture_stride)..]
-    copy_rows(edit memory[patch.offset..], patch.stride, in_picture, picture_stride, patch)
-  })
+  for rows in area.row_spans() {
+    for columns in area.column_spans() {
+      patch = area.patch(rows, columns)
+      in_picture = picture[patch.picture_offset(picture_stride)..]
+      copy_rows(edit memory[patch.offset..], patch.stride, in_picture, picture_stride, patch)
+    }
+  }
 }
 
 // Copies a rectangle of the texture out to a picture.
@@ -53,10 +56,13 @@ pub fn Layout.read(self, memory: [u8], rect: Rect, edit picture: [u8], stride: S
   area = @area_of(rect)
   if memory.size < @size { fail BufferError.short_memory }
   picture_stride = area.checked_stride(stride, picture.size)
-  area.each_patch(patch => {
-    at = patch.picture_offset(picture_stride)
-    copy_rows(edit picture[at..], picture_stride, memory[patch.offset..], patch.stride, patch)
-  })
+  for rows in area.row_spans() {
+    for columns in area.column_spans() {
+      patch = area.patch(rows, columns)
+      at = patch.picture_offset(picture_stride)
+      copy_rows(edit picture[at..], picture_stride, memory[patch.offset..], patch.stride, patch)
+    }
+  }
 }
 
 // Returns the stride to use, if a picture of this size has room for the area with it.

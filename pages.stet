@@ -10,18 +10,21 @@ pub fn Layout.pages(self, rect: Rect) -> List<Size> fails RectError {
   area = @area_of(rect)
   page_shift = @page_bytes.trailing_zeros()
   var pages = List<Size>()
-  area.each_patch(patch => {
-    if patch.stride - patch.row_bytes < @page_bytes {
-      // No page fits between two rows, so the patch touches all from its first to its last.
-      end = patch.offset + (patch.rows - 1) * patch.stride + patch.row_bytes
-      add_pages(edit pages, patch.offset >> page_shift, (end - 1) >> page_shift)
-    } else {
-      for row in 0..patch.rows {
-        start = patch.offset + row * patch.stride
-        add_pages(edit pages, start >> page_shift, (start + patch.row_bytes - 1) >> page_shift)
+  for rows in area.row_spans() {
+    for columns in area.column_spans() {
+      patch = area.patch(rows, columns)
+      if patch.stride - patch.row_bytes < @page_bytes {
+        // No page fits between two rows, so the patch touches all from its first to its last.
+        end = patch.offset + (patch.rows - 1) * patch.stride + patch.row_bytes
+        add_pages(edit pages, patch.offset >> page_shift, (end - 1) >> page_shift)
+      } else {
+        for row in 0..patch.rows {
+          start = patch.offset + row * patch.stride
+          add_pages(edit pages, start >> page_shift, (start + patch.row_bytes - 1) >> page_shift)
+        }
       }
     }
-  })
+  }
 
   pages
 }

@@ -109,53 +109,46 @@ fn Area.row_bytes(self) -> Size {
 
 fn Area.is_empty(self) -> Bool { @left == @right or @top == @bottom }
 
-// Visits patches that make up the area, from the lowest offset to the highest. None is empty.
-fn Area.each_patch<E>(self, visit: fn(Patch) fails E) fails E {
-  if @is_empty() { return }
+// Some of a level's rows, or some of its columns. It doesn't include the end.
+type Span { start: Size, end: Size }
 
-  // If tiles are one row high, or only one fits across, the level is really just plain rows.
-  tile = @level.tile
-  if tile.height == 1 or tile.width == @level.pitch {
-    visit(@patch(@left, @top, @right, @bottom, @level.pitch))
-    return
-  }
+// The spans that a range is cut into at each multiple of `step`. None is empty.
+type Cuts { at: Size, end: Size, step: PowerOfTwo }
 
-  var top = @top
-  while top < @bottom {
-    decreases @bottom - top
-
-    bottom = min(next_tile_edge(top, tile.height), @bottom)
-    var left = @left
-    while left < @right {
-      decreases @right - left
-
-      right = min(next_tile_edge(left, tile.width), @right)
-      visit(@patch(left, top, right, bottom, tile.width))
-      left = right
-    }
-
-    top = bottom
+Cuts is Iterator {
+  inline fn next(edit self) -> Span? {
+    if @at >= @end { return none }
+    start = @at
+    @at = min(start - (start & (@step - 1)) + @step, @end)
+    Span { start, end: @at }
   }
 }
 
-fn next_tile_edge(at: Size, tile_side: PowerOfTwo) -> Int {
-  at - (at & (tile_side - 1)) + tile_side
+// If tiles are one row high, or only one fits across, the level is really just plain rows.
+fn Level.is_plain(self) -> Bool { @tile.height == 1 or @tile.width == @pitch }
+
+// No level is wider or higher than this, so it's a step that cuts nothing.
+const uncut = 1 << 56
+
+// Each span of rows and each span of columns make a patch. With the rows as the outer loop, the
+// patches go from the lowest offset to the highest.
+inline fn Area.row_spans(self) -> Cuts {
+  at = if @is_empty() { @bottom } else { @top }
+  Cuts { at, end: @bottom, step: if @level.is_plain() { uncut } else { @level.tile.height } }
 }
 
-inline fn Area.patch(
-  self,
-  left: Size,
-  top: Size,
-  right: Size,
-  bottom: Size,
-  pitch: Count,
-) -> Patch {
+inline fn Area.column_spans(self) -> Cuts {
+  Cuts { at: @left, end: @right, step: if @level.is_plain() { uncut } else { @level.tile.width } }
+}
+
+inline fn Area.patch(self, rows: Span, columns: Span) -> Patch {
+  pitch: Count = if @level.is_plain() { @level.pitch } else { @level.tile.width }
   Patch {
-    offset: @layer_start + @level.index_of(left, top) * @block_bytes,
+    offset: @layer_start + @level.index_of(columns.start, rows.start) * @block_bytes,
     stride: pitch * @block_bytes,
-    row_bytes: (right - left) * @block_bytes,
-    rows: bottom - top,
-    bytes_from_left: (left - @left) * @block_bytes,
-    rows_from_top: top - @top,
+    row_bytes: (columns.end - columns.start) * @block_bytes,
+    rows: rows.end - rows.start,
+    bytes_from_left: (columns.start - @left) * @block_bytes,
+    rows_from_top: rows.start - @top,
   }
 }
