@@ -34,13 +34,20 @@ pub fn Layout.write(self, edit memory: [u8], rect: Rect, picture: [u8], stride: 
     fails RectError | BufferError {
   claim succeeds == @can_copy(rect, memory.size, picture.size, stride)
   claim if fails { memory == old memory }
+  claim never panics
+  claim terminates
 
   area = @area_of(rect)
   if memory.size < @size { fail BufferError.short_memory }
   picture_stride = area.checked_stride(stride, picture.size)
   for rows in area.row_spans() {
+    invariant area.top <= _rest.at <= _rest.end == area.bottom
+
     for columns in area.column_spans() {
+      invariant area.left <= _rest.at <= _rest.end == area.right
+
       patch = area.patch(rows, columns)
+      proof patch_is_in_picture(area, patch, picture_stride, picture.size)
       in_picture = picture[patch.picture_offset(picture_stride)..]
       copy_rows(edit memory[patch.offset..], patch.stride, in_picture, picture_stride, patch)
     }
@@ -52,13 +59,20 @@ pub fn Layout.read(self, memory: [u8], rect: Rect, edit picture: [u8], stride: S
     fails RectError | BufferError {
   claim succeeds == @can_copy(rect, memory.size, picture.size, stride)
   claim if fails { picture == old picture }
+  claim never panics
+  claim terminates
 
   area = @area_of(rect)
   if memory.size < @size { fail BufferError.short_memory }
   picture_stride = area.checked_stride(stride, picture.size)
   for rows in area.row_spans() {
+    invariant area.top <= _rest.at <= _rest.end == area.bottom
+
     for columns in area.column_spans() {
+      invariant area.left <= _rest.at <= _rest.end == area.right
+
       patch = area.patch(rows, columns)
+      proof patch_is_in_picture(area, patch, picture_stride, picture.size)
       at = patch.picture_offset(picture_stride)
       copy_rows(edit picture[at..], picture_stride, memory[patch.offset..], patch.stride, patch)
     }
@@ -88,6 +102,11 @@ fn Patch.picture_offset(self, picture_stride: Size) -> Size {
 
 // Copies a patch's rows, as a single run if neither side has gaps between them.
 simd fn copy_rows(edit to: [u8], to_stride: Size, from: [u8], from_stride: Size, patch: Patch) {
+  proved require patch.rows >= 1 and patch.row_bytes >= 1
+  proved require rows_fit(patch.rows, patch.row_bytes, to_stride, to.size)
+  proved require rows_fit(patch.rows, patch.row_bytes, from_stride, from.size)
+  claim never panics
+
   size = patch.row_bytes
   if to_stride == size and from_stride == size {
     to[..patch.rows * size].copy_from(from[..patch.rows * size])
@@ -113,7 +132,14 @@ inline fn copy_each_row(
   rows: Size,
   size: Size,
 ) {
+  proved require size >= 1
+  proved require rows_fit(rows, size, to_stride, to.size)
+    and rows_fit(rows, size, from_stride, from.size)
+  claim never panics
+
   for row in 0..rows {
+    proof mul_monotonic(row, rows - 1, to_stride)
+    proof mul_monotonic(row, rows - 1, from_stride)
     to[row * to_stride..][..size].copy_from(from[row * from_stride..][..size])
   }
 }

@@ -40,6 +40,14 @@ proof fn index_is_in_layer(level: Level, texture: Texture, column: Int, row: Int
   claim 0 <= tiled_index(level, column, row)
   claim (tiled_index(level, column, row) + 1) * texture.block.bytes <= level.layer_bytes
 
+  index_is_in_tiles(level, column, row)
+  mul_monotonic(tiled_index(level, column, row) + 1, padded_blocks(level), texture.block.bytes)
+}
+
+proof fn index_is_in_tiles(level: Level, column: Int, row: Int) {
+  require 0 <= column < level.pitch, 0 <= row < level.rows, level.pitch % level.tile.width == 0
+  claim 0 <= tiled_index(level, column, row) < padded_blocks(level)
+
   index_is_in_band(level, column, row)
   mul_monotonic(
     row / level.tile.height + 1,

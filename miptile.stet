@@ -7,4 +7,6 @@
 pub module
 
 part texture, device, layout, address, rect, copying, pages
-part rules, rect_rules, laws, lemmas, rect_lemmas  // These are only for proofs.
+
+// These are only for proofs.
+part rules, rect_rules, laws, lemmas, rect_lemmas, patch_lemmas

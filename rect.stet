@@ -117,6 +117,16 @@ type Cuts { at: Size, end: Size, step: PowerOfTwo }
 
 Cuts is Iterator {
   inline fn next(edit self) -> Span? {
+    claim @end == old @end and @step == old @step
+    claim if result is some(span) {
+      span.start == old @at
+        and span.end == @at <= @end
+        and span.is_uncut(@step)
+        and (@at == @end or @at % @step == 0)
+    } else {
+      @at == old @at >= @end
+    }
+
     if @at >= @end { return none }
     start = @at
     @at = min(start - (start & (@step - 1)) + @step, @end)
@@ -142,8 +152,16 @@ inline fn Area.column_spans(self) -> Cuts {
 }
 
 inline fn Area.patch(self, rows: Span, columns: Span) -> Patch {
+  proved require @has_spans(rows, columns)
+  claim @has_patch(result)
+  claim result.rows_from_top == rows.start - @top and result.rows == rows.end - rows.start
+  claim result.bytes_from_left == (columns.start - @left) * @block_bytes
+  claim result.bytes_from_left + result.row_bytes == (columns.end - @left) * @block_bytes
+  claim never panics
+
+  proof patch_fits(self, rows, columns)
   pitch: Count = if @level.is_plain() { @level.pitch } else { @level.tile.width }
-  Patch {
+  patch = Patch {
     offset: @layer_start + @level.index_of(columns.start, rows.start) * @block_bytes,
     stride: pitch * @block_bytes,
     row_bytes: (columns.end - columns.start) * @block_bytes,
@@ -151,4 +169,14 @@ inline fn Area.patch(self, rows: Span, columns: Span) -> Patch {
     bytes_from_left: (columns.start - @left) * @block_bytes,
     rows_from_top: rows.start - @top,
   }
+
+  prove every y in patch.rows_from_top..patch.rows_from_top + patch.rows {
+    every x in patch.bytes_from_left..patch.bytes_from_left + patch.row_bytes {
+      @offset_at(x, y) == patch.offset_at(x, y)
+    }
+  } by {
+    offset_in_patch(self, rows, columns, x, y)
+  }
+
+  patch
 }

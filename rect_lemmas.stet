@@ -57,3 +57,38 @@ proof fn picture_fits_in_layer(area: Area) {
   prove area.height() <= padded(area.level.rows, area.level.tile.height)
   prove area.height() * (area.right - area.left) <= padded_blocks(area.level)
 }
+
+// A byte of an area is named by its place in the picture: x bytes across, and y rows down.
+spec fn Area.has(self, x: Int, y: Int) -> Bool { 0 <= x < @width() and 0 <= y < @height() }
+
+spec fn Area.offset_at(self, x: Int, y: Int) -> Int {
+  opaque
+
+  index = tiled_index(@level, @left + x / @block_bytes, @top + y)
+  @layer_start + index * @block_bytes + x % @block_bytes
+}
+
+// A byte's column of blocks is one of the area's just when the byte is in its row.
+proof fn byte_is_in_columns(x: Int, block_bytes: Count, first: Int, end: Int) {
+  require x >= 0
+  claim (first * block_bytes <= x) == (first <= x / block_bytes)
+  claim (x < end * block_bytes) == (x / block_bytes < end)
+
+  quotient_bound(x, block_bytes, first)
+  quotient_bound(x, block_bytes, end)
+}
+
+proof fn offset_is_in_layer(area: Area, x: Int, y: Int) {
+  require area.has(x, y)
+  claim area.layer_start <= area.offset_at(x, y) < area.layer_end()
+
+  column = area.left + x / area.block_bytes
+  byte_is_in_columns(x, area.block_bytes, 0, area.right - area.left)
+  index_is_in_tiles(area.level, column, area.top + y)
+  mul_monotonic(
+    tiled_index(area.level, column, area.top + y) + 1,
+    padded_blocks(area.level),
+    area.block_bytes,
+  )
+  mul_nonnegative(tiled_index(area.level, column, area.top + y), area.block_bytes)
+}

@@ -1,0 +1,146 @@
+// The steps that show that a patch's rows are where its area's bytes are.
+
+part of miptile
+
+// Whether no multiple of `step` cuts a span, which isn't empty.
+spec fn Span.is_uncut(self, step: Count) -> Bool {
+  @start < @end and @start / step == (@end - 1) / step
+}
+
+spec fn Level.row_step(self) -> Count {
+  if @is_plain() { uncut } else { @tile.height }
+}
+
+spec fn Level.column_step(self) -> Count {
+  if @is_plain() { uncut } else { @tile.width }
+}
+
+spec fn Level.patch_pitch(self) -> Int {
+  if @is_plain() { @pitch } else { @tile.width }
+}
+
+// Whether these spans make one of the area's patches.
+spec fn Area.has_spans(self, rows: Span, columns: Span) -> Bool {
+  @top <= rows.start
+    and rows.end <= @bottom
+    and rows.is_uncut(@level.row_step())
+    and @left <= columns.start
+    and columns.end <= @right
+    and columns.is_uncut(@level.column_step())
+}
+
+// x and y are a place in the area's picture.
+spec fn Patch.offset_at(self, x: Int, y: Int) -> Int {
+  @offset + (y - @rows_from_top) * @stride + x - @bytes_from_left
+}
+
+spec fn Patch.end(self) -> Int { @offset + (@rows - 1) * @stride + @row_bytes }
+
+// Whether a patch is a part of the area, and puts each of its bytes where the area does.
+spec fn Area.has_patch(self, patch: Patch) -> Bool {
+  1 <= patch.rows
+    and 1 <= patch.row_bytes <= patch.stride
+    and patch.bytes_from_left + patch.row_bytes <= @width()
+    and patch.rows_from_top + patch.rows <= @height()
+    and patch.end() <= @layer_end()
+    and @agrees_with(patch)
+}
+
+spec fn Area.agrees_with(self, patch: Patch) -> Bool {
+  opaque
+
+  every y in patch.rows_from_top..patch.rows_from_top + patch.rows {
+    every x in patch.bytes_from_left..patch.bytes_from_left + patch.row_bytes {
+      @offset_at(x, y) == patch.offset_at(x, y)
+    }
+  }
+}
+
+proof fn plain_index(level: Level, column: Int, row: Int) {
+  require level.is_plain(), 0 <= column < level.pitch, 0 <= row
+  claim tiled_index(level, column, row) == row * level.pitch + column
+
+  if level.tile.height != 1 { division_is_unique(column, level.tile.width, 0, column) }
+}
+
+proof fn is_in_one_step(span: Span, step: Count, at: Int) {
+  require span.is_uncut(step), span.start <= at < span.end
+  claim at / step == span.start / step and at % step == span.start % step + at - span.start
+}
+
+// Within a patch, indexes go by plain rows.
+proof fn index_in_patch(area: Area, rows: Span, columns: Span, column: Int, row: Int) {
+  require area.has_spans(rows, columns)
+  require columns.start <= column < columns.end, rows.start <= row < rows.end
+  claim tiled_index(area.level, column, row)
+    == tiled_index(area.level, columns.start, rows.start)
+      + (row - rows.start) * area.level.patch_pitch()
+      + column
+      - columns.start
+
+  if area.level.is_plain() {
+    plain_index(area.level, column, row)
+    plain_index(area.level, columns.start, rows.start)
+  } else {
+    is_in_one_step(columns, area.level.tile.width, column)
+    is_in_one_step(rows, area.level.tile.height, row)
+  }
+}
+
+proof fn offset_in_patch(area: Area, rows: Span, columns: Span, x: Int, y: Int) {
+  require area.has_spans(rows, columns), rows.start <= area.top + y < rows.end
+  require (columns.start - area.left) * area.block_bytes
+    <= x
+    < (columns.end - area.left) * area.block_bytes
+
+  spec bytes = area.block_bytes
+  claim area.offset_at(x, y)
+    == area.layer_start
+      + tiled_index(area.level, columns.start, rows.start) * bytes
+      + (area.top + y - rows.start) * (area.level.patch_pitch() * bytes)
+      + x
+      - (columns.start - area.left) * bytes
+
+  byte_is_in_columns(x, bytes, columns.start - area.left, columns.end - area.left)
+  index_in_patch(area, rows, columns, area.left + x / bytes, area.top + y)
+}
+
+// So none of a patch's numbers can overflow.
+proof fn patch_fits(area: Area, rows: Span, columns: Span) {
+  require area.has_spans(rows, columns)
+
+  spec bytes = area.block_bytes
+  spec index = tiled_index(area.level, columns.start, rows.start)
+  spec stride = area.level.patch_pitch() * bytes
+  spec row_bytes = (columns.end - columns.start) * bytes
+  claim 0 <= index <= index * bytes and 1 <= row_bytes <= stride <= 1 << 56
+  claim 0 <= (columns.start - area.left) * bytes
+    and (columns.end - area.left) * bytes <= area.width() <= 1 << 56
+  claim 0 <= (rows.end - rows.start - 1) * stride
+  claim area.layer_start + index * bytes + (rows.end - rows.start - 1) * stride + row_bytes
+    <= area.layer_end()
+
+  picture_fits_in_layer(area)
+  index_is_in_tiles(area.level, columns.start, rows.start)
+  if not area.level.is_plain() {
+    is_in_one_step(columns, area.level.tile.width, columns.end - 1)
+  }
+
+  prove columns.end - columns.start <= area.level.patch_pitch() <= area.level.pitch
+  mul_monotonic(columns.end - columns.start, area.level.patch_pitch(), bytes)
+  mul_monotonic(area.level.patch_pitch(), area.level.pitch, bytes)
+  mul_monotonic(columns.end - area.left, area.right - area.left, bytes)
+  last = (columns.end - area.left) * bytes - 1
+  offset_in_patch(area, rows, columns, last, rows.end - 1 - area.top)
+  offset_is_in_layer(area, last, rows.end - 1 - area.top)
+}
+
+proof fn patch_is_in_picture(area: Area, patch: Patch, stride: Size, size: Size) {
+  require area.has_patch(patch), rows_fit(area.height(), area.width(), stride, size)
+
+  spec start = patch.rows_from_top * stride + patch.bytes_from_left
+  claim 0 <= patch.rows_from_top * stride and start <= size
+  claim rows_fit(patch.rows, patch.row_bytes, stride, size - start)
+
+  mul_monotonic(patch.rows_from_top + patch.rows - 1, area.height() - 1, stride)
+}
