@@ -34,6 +34,11 @@ pub fn Layout.write(self, edit memory: [u8], rect: Rect, picture: [u8], stride: 
     fails RectError | BufferError {
   claim succeeds == @can_copy(rect, memory.size, picture.size, stride)
   claim if fails { memory == old memory }
+  claim if succeeds { @matches(memory, rect, picture, stride) }
+  claim every offset in 0..memory.size {
+    @touches(rect, offset) or memory[offset] == (old memory)[offset]
+  }
+
   claim never panics
   claim terminates
 
@@ -42,16 +47,28 @@ pub fn Layout.write(self, edit memory: [u8], rect: Rect, picture: [u8], stride: 
   picture_stride = area.checked_stride(stride, picture.size)
   for rows in area.row_spans() {
     invariant area.top <= _rest.at <= _rest.end == area.bottom
+    invariant area.is_written(area.above(_rest.at), memory, old memory, picture, picture_stride)
 
     for columns in area.column_spans() {
       invariant area.left <= _rest.at <= _rest.end == area.right
+      invariant area.is_written(
+        area.left_of(rows, _rest.at),
+        memory,
+        old memory,
+        picture,
+        picture_stride,
+      )
 
       patch = area.patch(rows, columns)
       proof patch_is_in_picture(area, patch, picture_stride, picture.size)
       in_picture = picture[patch.picture_offset(picture_stride)..]
+      spec before = memory
       copy_rows(edit memory[patch.offset..], patch.stride, in_picture, picture_stride, patch)
+      proof patch_is_written(area, patch, memory, before, old memory, picture, picture_stride)
     }
   }
+
+  proof rect_is_written(self, rect, area, memory, old memory, picture, stride)
 }
 
 // Copies a rectangle of the texture out to a picture.
@@ -105,11 +122,21 @@ simd fn copy_rows(edit to: [u8], to_stride: Size, from: [u8], from_stride: Size,
   proved require patch.rows >= 1 and patch.row_bytes >= 1
   proved require rows_fit(patch.rows, patch.row_bytes, to_stride, to.size)
   proved require rows_fit(patch.rows, patch.row_bytes, from_stride, from.size)
+  claim every at in 0..to.size {
+    to[at] == copied_byte(old to, to_stride, from, from_stride, patch.rows, patch.row_bytes, at)
+  }
+
   claim never panics
 
   size = patch.row_bytes
   if to_stride == size and from_stride == size {
     to[..patch.rows * size].copy_from(from[..patch.rows * size])
+    prove every at in 0..to.size {
+      to[at] == copied_byte(old to, size, from, size, patch.rows, size, at)
+    } by {
+      run_is_copied(old to, from, patch.rows, size, at)
+    }
+
     return
   }
 
@@ -135,11 +162,24 @@ inline fn copy_each_row(
   proved require size >= 1
   proved require rows_fit(rows, size, to_stride, to.size)
     and rows_fit(rows, size, from_stride, from.size)
+  claim every at in 0..to.size {
+    to[at] == copied_byte(old to, to_stride, from, from_stride, rows, size, at)
+  }
+
   claim never panics
 
   for row in 0..rows {
+    invariant every at in 0..to.size {
+      to[at] == copied_byte(old to, to_stride, from, from_stride, row, size, at)
+    }
+
     proof mul_monotonic(row, rows - 1, to_stride)
     proof mul_monotonic(row, rows - 1, from_stride)
     to[row * to_stride..][..size].copy_from(from[row * from_stride..][..size])
+    prove every at in 0..to.size {
+      to[at] == copied_byte(old to, to_stride, from, from_stride, row + 1, size, at)
+    } by {
+      next_row_is_copied(old to, to_stride, from, from_stride, row, size, at)
+    }
   }
 }

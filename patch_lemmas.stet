@@ -30,6 +30,11 @@ spec fn Area.has_spans(self, rows: Span, columns: Span) -> Bool {
 }
 
 // x and y are a place in the area's picture.
+spec fn Patch.has(self, x: Int, y: Int) -> Bool {
+  @bytes_from_left <= x < @bytes_from_left + @row_bytes
+    and @rows_from_top <= y < @rows_from_top + @rows
+}
+
 spec fn Patch.offset_at(self, x: Int, y: Int) -> Int {
   @offset + (y - @rows_from_top) * @stride + x - @bytes_from_left
 }
@@ -54,6 +59,11 @@ spec fn Area.agrees_with(self, patch: Patch) -> Bool {
       @offset_at(x, y) == patch.offset_at(x, y)
     }
   }
+}
+
+proof fn patch_agrees(area: Area, patch: Patch, x: Int, y: Int) {
+  require area.has_patch(patch), patch.has(x, y)
+  claim area.has(x, y) and area.offset_at(x, y) == patch.offset_at(x, y)
 }
 
 proof fn plain_index(level: Level, column: Int, row: Int) {

@@ -68,6 +68,24 @@ spec fn Area.offset_at(self, x: Int, y: Int) -> Int {
   @layer_start + index * @block_bytes + x % @block_bytes
 }
 
+// These two undo offset_at.
+spec fn Area.x_at(self, offset: Int) -> Int {
+  opaque
+
+  in_layer = offset - @layer_start
+  (column_at(@level, in_layer / @block_bytes) - @left) * @block_bytes + in_layer % @block_bytes
+}
+
+spec fn Area.y_at(self, offset: Int) -> Int {
+  opaque
+
+  row_at(@level, (offset - @layer_start) / @block_bytes) - @top
+}
+
+spec fn Area.holds(self, offset: Int) -> Bool {
+  offset >= @layer_start and @has(@x_at(offset), @y_at(offset))
+}
+
 // A byte's column of blocks is one of the area's just when the byte is in its row.
 proof fn byte_is_in_columns(x: Int, block_bytes: Count, first: Int, end: Int) {
   require x >= 0
@@ -91,4 +109,122 @@ proof fn offset_is_in_layer(area: Area, x: Int, y: Int) {
     area.block_bytes,
   )
   mul_nonnegative(tiled_index(area.level, column, area.top + y), area.block_bytes)
+}
+
+proof fn offset_leads_to_place(area: Area, x: Int, y: Int) {
+  require area.has(x, y)
+
+  spec offset = area.offset_at(x, y)
+  claim area.holds(offset) and area.x_at(offset) == x and area.y_at(offset) == y
+
+  column = area.left + x / area.block_bytes
+  offset_is_in_layer(area, x, y)
+  byte_is_in_columns(x, area.block_bytes, 0, area.right - area.left)
+  index_is_in_tiles(area.level, column, area.top + y)
+  index_leads_back(area.level, column, area.top + y)
+  index_splits(
+    tiled_index(area.level, column, area.top + y),
+    x % area.block_bytes,
+    area.block_bytes,
+  )
+}
+
+proof fn place_leads_to_offset(area: Area, offset: Int) {
+  require area.holds(offset)
+  claim area.offset_at(area.x_at(offset), area.y_at(offset)) == offset
+
+  in_layer = offset - area.layer_start
+  column = column_at(area.level, in_layer / area.block_bytes)
+  position_leads_back(area.level, in_layer / area.block_bytes)
+  division_is_unique(
+    area.x_at(offset),
+    area.block_bytes,
+    column - area.left,
+    in_layer % area.block_bytes,
+  )
+}
+
+// Along one side, a pixel of a rectangle is in one of its area's blocks.
+proof fn pixel_in_span(start: Int, end: Int, block_side: Count, level_side: Count, at: Int) {
+  require is_span(start, end, block_side, level_side), start <= at < end
+  claim at / block_side == pieces(start, block_side) + (at - start) / block_side
+  claim 0 <= (at - start) / block_side and at / block_side < pieces(end, block_side)
+
+  division_is_unique(start + block_side - 1, block_side, start / block_side, block_side - 1)
+  division_is_unique(
+    at,
+    block_side,
+    start / block_side + (at - start) / block_side,
+    (at - start) % block_side,
+  )
+}
+
+// The other direction: each of those blocks begins with one of the rectangle's pixels.
+proof fn block_in_span(start: Int, end: Int, block_side: Count, block: Int) {
+  require 0 <= start <= end, pieces(start, block_side) <= block < pieces(end, block_side)
+  claim start <= block * block_side < end and block * block_side / block_side == block
+
+  quotient_bound(start + block_side - 1, block_side, block + 1)
+  quotient_bound(end + block_side - 1, block_side, block + 1)
+  index_splits(block, 0, block_side)
+}
+
+proof fn pixel_is_in_area(layout: Layout, rect: Rect, area: Area, pixel: Pixel, byte: Int) {
+  require area.is_of(layout, rect), rect.has(pixel), 0 <= byte < layout.texture.block.bytes
+
+  spec block = layout.texture.block
+  spec x = (pixel.x - rect.x) / block.width * block.bytes + byte
+  spec y = (pixel.y - rect.y) / block.height
+  claim area.has(x, y) and area.offset_at(x, y) == layout.address(pixel) + byte
+
+  pixel_in_span(rect.x, rect.x + rect.width, block.width, area.level.width, pixel.x)
+  pixel_in_span(rect.y, rect.y + rect.height, block.height, area.level.height, pixel.y)
+  index_splits((pixel.x - rect.x) / block.width, byte, block.bytes)
+  byte_is_in_columns(x, block.bytes, 0, area.right - area.left)
+}
+
+proof fn place_is_touched(layout: Layout, rect: Rect, area: Area, x: Int, y: Int) {
+  require area.is_of(layout, rect), area.has(x, y)
+  claim layout.touches(rect, area.offset_at(x, y))
+
+  block = layout.texture.block
+  column = area.left + x / block.bytes
+  row = area.top + y
+  byte_is_in_columns(x, block.bytes, 0, area.right - area.left)
+  block_in_span(rect.x, rect.x + rect.width, block.width, column)
+  block_in_span(rect.y, rect.y + rect.height, block.height, row)
+  pixel = Pixel {
+    x: column * block.width,
+    y: row * block.height,
+    layer: rect.layer,
+    level: rect.level,
+  }
+
+  prove rect.has(pixel) and area.offset_at(x, y) - layout.address(pixel) == x % block.bytes
+}
+
+// An area holds just the bytes of its rectangle's pixels.
+proof fn area_is_rect(layout: Layout, rect: Rect, area: Area, offset: Int) {
+  require area.is_of(layout, rect)
+  claim area.holds(offset) == layout.touches(rect, offset)
+
+  block = layout.texture.block
+  if area.holds(offset) {
+    place_leads_to_offset(area, offset)
+    place_is_touched(layout, rect, area, area.x_at(offset), area.y_at(offset))
+  } else {
+    prove every pixel: Pixel {
+      not (rect.has(pixel) and 0 <= offset - layout.address(pixel) < block.bytes)
+    } by {
+      byte = offset - layout.address(pixel)
+      if rect.has(pixel) and 0 <= byte < block.bytes {
+        pixel_is_in_area(layout, rect, area, pixel, byte)
+        offset_leads_to_place(
+          area,
+          (pixel.x - rect.x) / block.width * block.bytes + byte,
+          (pixel.y - rect.y) / block.height,
+        )
+      }
+    }
+  }
 }

@@ -24,6 +24,36 @@ spec fn is_span(start: Int, end: Int, block_side: Count, level_side: Count) -> B
     and (end % block_side == 0 or end == level_side)
 }
 
+// Whether the byte at an offset belongs to the block of any of the rectangle's pixels.
+pub spec fn Layout.touches(self, rect: Rect, offset: Int) -> Bool {
+  opaque
+
+  any pixel: Pixel {
+    rect.has(pixel) and 0 <= offset - @address(pixel) < @texture.block.bytes
+  }
+}
+
+// Where a pixel's block begins in the rectangle's picture.
+pub spec fn Layout.place_in_picture(self, rect: Rect, pixel: Pixel, stride: Size?) -> Int {
+  block = @texture.block
+  (pixel.y - rect.y) / block.height * @picture_stride(rect, stride)
+    + (pixel.x - rect.x) / block.width * block.bytes
+}
+
+// Whether the block of each of the rectangle's pixels has the same bytes in memory and the picture.
+pub spec fn Layout.matches(self, memory: [u8], rect: Rect, picture: [u8], stride: Size?) -> Bool {
+  opaque
+
+  every pixel: Pixel {
+    every byte in 0..@texture.block.bytes {
+      if rect.has(pixel) {
+        memory.get(@address(pixel) + byte) is some(value)
+          and picture.get(@place_in_picture(rect, pixel, stride) + byte) == value
+      }
+    }
+  }
+}
+
 pub spec fn Layout.picture_rows(self, rect: Rect) -> Int {
   pieces(rect.height, @texture.block.height)
 }

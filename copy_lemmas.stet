@@ -1,0 +1,279 @@
+// The steps that show what a copy moves, and what it leaves alone.
+
+part of miptile
+
+// Whether a position is in one of some rows that begin `stride` bytes apart.
+spec fn is_in_rows(at: Int, stride: Int, rows: Int, size: Int) -> Bool {
+  at >= 0 and stride >= 1 and at / stride < rows and at % stride < size
+}
+
+// What a copy of some rows leaves at a position.
+spec fn copied_byte(
+  before: [u8],
+  to_stride: Int,
+  from: [u8],
+  from_stride: Int,
+  rows: Int,
+  size: Int,
+  at: Int,
+) -> u8? {
+  opaque
+
+  if not is_in_rows(at, to_stride, rows, size) { return before.get(at) }
+  from.get(at / to_stride * from_stride + at % to_stride)
+}
+
+proof fn next_row_is_copied(
+  before: [u8],
+  to_stride: Int,
+  from: [u8],
+  from_stride: Int,
+  row: Int,
+  size: Int,
+  at: Int,
+) {
+  require 1 <= size <= to_stride, row >= 0, at >= 0
+
+  spec in_row = at - row * to_stride
+  claim copied_byte(before, to_stride, from, from_stride, row + 1, size, at)
+    == if 0 <= in_row < size {
+      from.get(row * from_stride + in_row)
+    } else {
+      copied_byte(before, to_stride, from, from_stride, row, size, at)
+    }
+
+  if 0 <= in_row < size { division_is_unique(at, to_stride, row, in_row) }
+}
+
+// Rows with no gaps between them are a single run.
+proof fn run_is_copied(before: [u8], from: [u8], rows: Int, size: Int, at: Int) {
+  require size >= 1, at >= 0
+  claim copied_byte(before, size, from, size, rows, size, at)
+    == if at < rows * size { from.get(at) } else { before.get(at) }
+
+  quotient_bound(at, size, rows)
+}
+
+// How far a walk has got: all the rows above `top`, and the first `left` bytes of those from there
+// down to `bottom`.
+spec data Done { top: Int, bottom: Int, left: Int }
+
+spec fn Done.has(self, x: Int, y: Int) -> Bool { y < @top or (y < @bottom and x < @left) }
+
+spec fn Area.above(self, row: Int) -> Done { Done { top: row - @top, bottom: row - @top, left: 0 } }
+
+spec fn Area.left_of(self, rows: Span, column: Int) -> Done {
+  Done { top: rows.start - @top, bottom: rows.end - @top, left: (column - @left) * @block_bytes }
+}
+
+spec fn Patch.done_before(self) -> Done {
+  Done { top: @rows_from_top, bottom: @rows_from_top + @rows, left: @bytes_from_left }
+}
+
+spec fn Patch.done_after(self) -> Done {
+  Done { ..@done_before(), left: @bytes_from_left + @row_bytes }
+}
+
+spec fn Area.written_byte(
+  self,
+  done: Done,
+  before: [u8],
+  picture: [u8],
+  stride: Int,
+  offset: Int,
+) -> u8? {
+  (x, y) = (@x_at(offset), @y_at(offset))
+  if @holds(offset) and done.has(x, y) { picture.get(y * stride + x) } else { before.get(offset) }
+}
+
+// Whether memory has the part of the picture that's done, and is otherwise as it was before.
+spec fn Area.is_written(
+  self,
+  done: Done,
+  memory: [u8],
+  before: [u8],
+  picture: [u8],
+  stride: Int,
+) -> Bool {
+  memory.size == before.size and every offset in 0..memory.size {
+    memory[offset] == @written_byte(done, before, picture, stride, offset)
+  }
+}
+
+// A patch's rows in memory are just the area's bytes that it has.
+proof fn rows_in_memory(area: Area, patch: Patch, offset: Int) {
+  require area.has_patch(patch)
+
+  spec at = offset - patch.offset
+  spec is_in_patch = is_in_rows(at, patch.stride, patch.rows, patch.row_bytes)
+  claim is_in_patch == (area.holds(offset) and patch.has(area.x_at(offset), area.y_at(offset)))
+  claim if is_in_patch {
+    area.x_at(offset) == patch.bytes_from_left + at % patch.stride
+      and area.y_at(offset) == patch.rows_from_top + at / patch.stride
+  }
+
+  if is_in_patch {
+    x = patch.bytes_from_left + at % patch.stride
+    y = patch.rows_from_top + at / patch.stride
+    patch_agrees(area, patch, x, y)
+    prove area.offset_at(x, y) == offset
+    offset_leads_to_place(area, x, y)
+  } else if area.holds(offset) and patch.has(area.x_at(offset), area.y_at(offset)) {
+    (x, y) = (area.x_at(offset), area.y_at(offset))
+    place_leads_to_offset(area, offset)
+    patch_agrees(area, patch, x, y)
+    division_is_unique(at, patch.stride, y - patch.rows_from_top, x - patch.bytes_from_left)
+  }
+}
+
+// Whether `after` is `before` with a patch's rows copied, from `from_start` in `from` to
+// `to_start`.
+spec fn Patch.is_copied(
+  self,
+  after: [u8],
+  before: [u8],
+  to_start: Int,
+  to_stride: Int,
+  from: [u8],
+  from_start: Int,
+  from_stride: Int,
+) -> Bool {
+  after.size == before.size
+    and 0 <= to_start <= after.size
+    and 0 <= from_start <= from.size
+    and after[..to_start] == before[..to_start]
+    and every at in 0..after.size - to_start {
+      after[to_start..][at] == copied_byte(
+        before[to_start..],
+        to_stride,
+        from[from_start..],
+        from_stride,
+        @rows,
+        @row_bytes,
+        at,
+      )
+    }
+}
+
+proof fn patch_is_written(
+  area: Area,
+  patch: Patch,
+  after: [u8],
+  before: [u8],
+  first: [u8],
+  picture: [u8],
+  stride: Size,
+) {
+  require area.has_patch(patch),
+    area.is_written(patch.done_before(), before, first, picture, stride)
+  require patch.is_copied(
+    after,
+    before,
+    patch.offset,
+    patch.stride,
+    picture,
+    patch.rows_from_top * stride + patch.bytes_from_left,
+    stride,
+  )
+  claim area.is_written(patch.done_after(), after, first, picture, stride)
+
+  start = patch.rows_from_top * stride + patch.bytes_from_left
+  prove every offset in 0..after.size {
+    after[offset] == area.written_byte(patch.done_after(), first, picture, stride, offset)
+  } by {
+    rows_in_memory(area, patch, offset)
+    at = offset - patch.offset
+    if at < 0 {
+      prove after[..patch.offset][offset] == before[offset]
+    } else {
+      prove after[patch.offset..][at] == copied_byte(
+        before[patch.offset..],
+        patch.stride,
+        picture[start..],
+        stride,
+        patch.rows,
+        patch.row_bytes,
+        at,
+      )
+      if is_in_rows(at, patch.stride, patch.rows, patch.row_bytes) {
+        mul_nonnegative(at / patch.stride, stride)
+        prove area.y_at(offset) * stride + area.x_at(offset)
+          == start + at / patch.stride * stride + at % patch.stride
+        prove after[offset] == picture.get(area.y_at(offset) * stride + area.x_at(offset))
+      } else {
+        prove after[offset] == before[offset]
+      }
+    }
+  }
+}
+
+// Whether each of an area's bytes is the same in memory and in the picture.
+spec fn Area.matches(self, memory: [u8], picture: [u8], stride: Int) -> Bool {
+  every y in 0..@height() {
+    every x in 0..@width() {
+      memory.get(@offset_at(x, y)) is some(value) and picture.get(y * stride + x) == value
+    }
+  }
+}
+
+proof fn pixels_match(
+  layout: Layout,
+  rect: Rect,
+  area: Area,
+  memory: [u8],
+  picture: [u8],
+  stride: Size?,
+) {
+  require area.is_of(layout, rect),
+    area.matches(memory, picture, layout.picture_stride(rect, stride))
+  claim layout.matches(memory, rect, picture, stride)
+
+  block = layout.texture.block
+  prove every pixel: Pixel {
+    every byte in 0..block.bytes {
+      if rect.has(pixel) {
+        memory.get(layout.address(pixel) + byte) is some(value)
+          and picture.get(layout.place_in_picture(rect, pixel, stride) + byte) == value
+      }
+    }
+  } by {
+    pixel_is_in_area(layout, rect, area, pixel, byte)
+  }
+}
+
+proof fn rect_is_written(
+  layout: Layout,
+  rect: Rect,
+  area: Area,
+  memory: [u8],
+  before: [u8],
+  picture: [u8],
+  stride: Size?,
+) {
+  require area.is_of(layout, rect), area.layer_end() <= memory.size
+  require area.is_written(
+    area.above(area.bottom),
+    memory,
+    before,
+    picture,
+    layout.picture_stride(rect, stride),
+  )
+  claim layout.matches(memory, rect, picture, stride)
+  claim every offset in 0..memory.size {
+    layout.touches(rect, offset) or memory[offset] == before[offset]
+  } by {
+    area_is_rect(layout, rect, area, offset)
+  }
+
+  prove every y in 0..area.height() {
+    every x in 0..area.width() {
+      memory.get(area.offset_at(x, y)) is some(value)
+        and picture.get(y * layout.picture_stride(rect, stride) + x) == value
+    }
+  } by {
+    offset_is_in_layer(area, x, y)
+    offset_leads_to_place(area, x, y)
+  }
+
+  pixels_match(layout, rect, area, memory, picture, stride)
+}
