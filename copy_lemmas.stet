@@ -2,11 +2,6 @@
 
 part of miptile
 
-// Whether a position is in one of some rows that begin `stride` bytes apart.
-spec fn is_in_rows(at: Int, stride: Int, rows: Int, size: Int) -> Bool {
-  at >= 0 and stride >= 1 and at / stride < rows and at % stride < size
-}
-
 // What a copy of some rows leaves at a position.
 spec fn copied_byte(
   before: [u8],
@@ -273,6 +268,138 @@ proof fn rect_is_written(
   } by {
     offset_is_in_layer(area, x, y)
     offset_leads_to_place(area, x, y)
+  }
+
+  pixels_match(layout, rect, area, memory, picture, stride)
+}
+
+spec fn Area.read_byte(self, done: Done, before: [u8], memory: [u8], stride: Int, at: Int) -> u8? {
+  if is_in_rows(at, stride, @height(), @width()) and done.has(at % stride, at / stride) {
+    memory.get(@offset_at(at % stride, at / stride))
+  } else {
+    before.get(at)
+  }
+}
+
+// Whether the picture has the part of the area that's done, and is otherwise as it was before.
+spec fn Area.is_read(
+  self,
+  done: Done,
+  picture: [u8],
+  before: [u8],
+  memory: [u8],
+  stride: Int,
+) -> Bool {
+  picture.size == before.size
+    and every at in 0..picture.size { picture[at] == @read_byte(done, before, memory, stride, at) }
+}
+
+// A patch's rows in the picture are just the places that it has.
+proof fn rows_in_picture(patch: Patch, stride: Count, at: Size) {
+  require patch.bytes_from_left + patch.row_bytes <= stride
+
+  spec in_patch = at - (patch.rows_from_top * stride + patch.bytes_from_left)
+  claim is_in_rows(in_patch, stride, patch.rows, patch.row_bytes)
+    == patch.has(at % stride, at / stride)
+  claim if patch.has(at % stride, at / stride) {
+    at % stride == patch.bytes_from_left + in_patch % stride
+      and at / stride == patch.rows_from_top + in_patch / stride
+  }
+
+  if is_in_rows(in_patch, stride, patch.rows, patch.row_bytes) {
+    division_is_unique(
+      at,
+      stride,
+      patch.rows_from_top + in_patch / stride,
+      patch.bytes_from_left + in_patch % stride,
+    )
+  } else if patch.has(at % stride, at / stride) {
+    division_is_unique(
+      in_patch,
+      stride,
+      at / stride - patch.rows_from_top,
+      at % stride - patch.bytes_from_left,
+    )
+  }
+}
+
+proof fn patch_is_read(
+  area: Area,
+  patch: Patch,
+  after: [u8],
+  before: [u8],
+  first: [u8],
+  memory: [u8],
+  stride: Size,
+) {
+  require area.has_patch(patch), area.width() <= stride, after.size <= 1 << 56
+  require area.is_read(patch.done_before(), before, first, memory, stride)
+  require patch.is_copied(
+    after,
+    before,
+    patch.rows_from_top * stride + patch.bytes_from_left,
+    stride,
+    memory,
+    patch.offset,
+    patch.stride,
+  )
+  claim area.is_read(patch.done_after(), after, first, memory, stride)
+
+  start = patch.rows_from_top * stride + patch.bytes_from_left
+  prove every at in 0..after.size {
+    after[at] == area.read_byte(patch.done_after(), first, memory, stride, at)
+  } by {
+    rows_in_picture(patch, stride, at)
+    in_patch = at - start
+    if in_patch < 0 {
+      prove after[..start][at] == before[at]
+    } else {
+      prove after[start..][in_patch] == copied_byte(
+        before[start..],
+        stride,
+        memory[patch.offset..],
+        patch.stride,
+        patch.rows,
+        patch.row_bytes,
+        in_patch,
+      )
+      if is_in_rows(in_patch, stride, patch.rows, patch.row_bytes) {
+        patch_agrees(area, patch, at % stride, at / stride)
+        mul_nonnegative(in_patch / stride, patch.stride)
+        prove area.offset_at(at % stride, at / stride)
+          == patch.offset + in_patch / stride * patch.stride + in_patch % stride
+        prove after[at] == memory.get(area.offset_at(at % stride, at / stride))
+      } else {
+        prove after[at] == before[at]
+      }
+    }
+  }
+}
+
+proof fn rect_is_read(
+  layout: Layout,
+  rect: Rect,
+  area: Area,
+  picture: [u8],
+  before: [u8],
+  memory: [u8],
+  stride: Size?,
+) {
+  spec step = layout.picture_stride(rect, stride)
+
+  require area.is_of(layout, rect), rows_fit(area.height(), area.width(), step, picture.size)
+  require area.is_read(area.above(area.bottom), picture, before, memory, step)
+
+  claim layout.matches(memory, rect, picture, stride)
+
+  prove every y in 0..area.height() {
+    every x in 0..area.width() {
+      memory.get(area.offset_at(x, y)) is some(value) and picture.get(y * step + x) == value
+    }
+  } by {
+    index_splits(y, x, step)
+    mul_monotonic(y, area.height() - 1, step)
+    prove picture[y * step + x] == memory.get(area.offset_at(x, y))
   }
 
   pixels_match(layout, rect, area, memory, picture, stride)

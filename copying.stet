@@ -76,6 +76,11 @@ pub fn Layout.read(self, memory: [u8], rect: Rect, edit picture: [u8], stride: S
     fails RectError | BufferError {
   claim succeeds == @can_copy(rect, memory.size, picture.size, stride)
   claim if fails { picture == old picture }
+  claim if succeeds { @matches(memory, rect, picture, stride) }
+  claim every at in 0..picture.size {
+    @is_in_picture(rect, at, stride) or picture[at] == (old picture)[at]
+  }
+
   claim never panics
   claim terminates
 
@@ -84,16 +89,28 @@ pub fn Layout.read(self, memory: [u8], rect: Rect, edit picture: [u8], stride: S
   picture_stride = area.checked_stride(stride, picture.size)
   for rows in area.row_spans() {
     invariant area.top <= _rest.at <= _rest.end == area.bottom
+    invariant area.is_read(area.above(_rest.at), picture, old picture, memory, picture_stride)
 
     for columns in area.column_spans() {
       invariant area.left <= _rest.at <= _rest.end == area.right
+      invariant area.is_read(
+        area.left_of(rows, _rest.at),
+        picture,
+        old picture,
+        memory,
+        picture_stride,
+      )
 
       patch = area.patch(rows, columns)
       proof patch_is_in_picture(area, patch, picture_stride, picture.size)
       at = patch.picture_offset(picture_stride)
+      spec before = picture
       copy_rows(edit picture[at..], picture_stride, memory[patch.offset..], patch.stride, patch)
+      proof patch_is_read(area, patch, picture, before, old picture, memory, picture_stride)
     }
   }
+
+  proof rect_is_read(self, rect, area, picture, old picture, memory, stride)
 }
 
 // Returns the stride to use, if a picture of this size has room for the area with it.

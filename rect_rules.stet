@@ -88,3 +88,13 @@ pub spec fn Layout.can_copy(
 spec fn rows_fit(rows: Int, row_bytes: Int, stride: Int, size: Int) -> Bool {
   row_bytes <= stride and (rows == 0 or row_bytes == 0 or (rows - 1) * stride + row_bytes <= size)
 }
+
+// Whether a byte is part of the rectangle's picture, and not between its rows or after them.
+pub spec fn Layout.is_in_picture(self, rect: Rect, at: Int, stride: Size?) -> Bool {
+  is_in_rows(at, @picture_stride(rect, stride), @picture_rows(rect), @picture_row_bytes(rect))
+}
+
+// Whether a position is in one of some rows that begin `stride` bytes apart.
+spec fn is_in_rows(at: Int, stride: Int, rows: Int, size: Int) -> Bool {
+  at >= 0 and stride >= 1 and at / stride < rows and at % stride < size
+}
