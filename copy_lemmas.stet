@@ -49,26 +49,6 @@ proof fn run_is_copied(before: [u8], from: [u8], rows: Int, size: Int, at: Int) 
   quotient_bound(at, size, rows)
 }
 
-// How far a walk has got: all the rows above `top`, and the first `left` bytes of those from there
-// down to `bottom`.
-spec data Done { top: Int, bottom: Int, left: Int }
-
-spec fn Done.has(self, x: Int, y: Int) -> Bool { y < @top or (y < @bottom and x < @left) }
-
-spec fn Area.above(self, row: Int) -> Done { Done { top: row - @top, bottom: row - @top, left: 0 } }
-
-spec fn Area.left_of(self, rows: Span, column: Int) -> Done {
-  Done { top: rows.start - @top, bottom: rows.end - @top, left: (column - @left) * @block_bytes }
-}
-
-spec fn Patch.done_before(self) -> Done {
-  Done { top: @rows_from_top, bottom: @rows_from_top + @rows, left: @bytes_from_left }
-}
-
-spec fn Patch.done_after(self) -> Done {
-  Done { ..@done_before(), left: @bytes_from_left + @row_bytes }
-}
-
 spec fn Area.written_byte(
   self,
   done: Done,

@@ -9,4 +9,4 @@ pub module
 part texture, device, layout, address, rect, copying, pages
 
 // These are only for proofs.
-part rules, rect_rules, laws, lemmas, rect_lemmas, patch_lemmas, copy_lemmas
+part rules, rect_rules, laws, lemmas, rect_lemmas, patch_lemmas, copy_lemmas, page_lemmas

@@ -33,6 +33,16 @@ pub spec fn Layout.touches(self, rect: Rect, offset: Int) -> Bool {
   }
 }
 
+pub spec fn Layout.touches_page(self, rect: Rect, page: Int) -> Bool {
+  opaque
+
+  any offset in page * @page_bytes..(page + 1) * @page_bytes { @touches(rect, offset) }
+}
+
+pub spec fn is_rising(pages: [Size]) -> Bool {
+  every at in 1..pages.size { pages[at - 1] < pages[at] }
+}
+
 // Where a pixel's block begins in the rectangle's picture.
 pub spec fn Layout.place_in_picture(self, rect: Rect, pixel: Pixel, stride: Size?) -> Int {
   block = @texture.block
