@@ -70,3 +70,64 @@ pub proof fn there_is_one_tail(texture: Texture, device: Device, earlier: Size, 
 
   if later < levels_asked(texture) <= full_chain(texture) { levels_shrink(texture, earlier, later) }
 }
+
+// A write only changes bytes that its rectangle touches. So even where pixels share a block, it
+// can't spoil one that's outside.
+pub proof fn other_pixels_are_not_touched(layout: Layout, rect: Rect, pixel: Pixel, byte: Size) {
+  require layout.accepts(rect), byte < layout.texture.block.bytes
+  claim if layout.offset_of(pixel) is some(offset) {
+    layout.touches(rect, offset + byte) == rect.has(pixel)
+  }
+
+  if layout.has_pixel(pixel) and not rect.has(pixel) {
+    prove every inside: Pixel {
+      if rect.has(inside) {
+        not (0
+          <= layout.address(pixel) + byte - layout.address(inside)
+          < layout.texture.block.bytes)
+      }
+    } by {
+      rect_has_whole_blocks(layout, rect, inside, pixel)
+      addresses_are_apart(layout, inside, pixel)
+    }
+  }
+}
+
+// Nor can it spoil the padding, or anything that the caller keeps after the texture.
+pub proof fn only_blocks_are_touched(layout: Layout, rect: Rect, offset: Int) {
+  require layout.accepts(rect), layout.touches(rect, offset)
+  claim 0 <= offset < layout.size and layout.locate(offset) is not none
+
+  prove every pixel: Pixel {
+    if rect.has(pixel) and 0 <= offset - layout.address(pixel) < layout.texture.block.bytes {
+      0 <= offset < layout.size and is_held_by(layout.levels[rect.level], layout.texture, offset)
+    }
+  } by {
+    address_is_in_layer(layout, pixel)
+    block_is_held(layout, pixel, offset - layout.address(pixel))
+  }
+}
+
+// A caller that sends the listed pages to the device leaves no changed byte behind.
+pub proof fn no_touched_byte_is_missed(layout: Layout, rect: Rect, offset: Size) {
+  require layout.touches(rect, offset)
+  claim if layout.pages(rect) returns pages { pages.has(offset / layout.page_bytes) }
+
+  prove layout.touches_page(rect, offset / layout.page_bytes)
+}
+
+// And it never reads past the end of the memory.
+pub proof fn listed_pages_are_in_memory(layout: Layout, rect: Rect, page: Size) {
+  claim if layout.pages(rect) returns pages {
+    if pages.has(page) { (page + 1) * layout.page_bytes <= layout.size }
+  }
+
+  if layout.accepts(rect) {
+    prove every offset in page * layout.page_bytes..(page + 1) * layout.page_bytes {
+      if layout.touches(rect, offset) { (page + 1) * layout.page_bytes <= layout.size }
+    } by {
+      only_blocks_are_touched(layout, rect, offset)
+      multiples_are_apart(page, layout.size / layout.page_bytes, layout.page_bytes)
+    }
+  }
+}

@@ -21,6 +21,7 @@ pub type Layout {
     is_level_of(level, @texture) and end_of(level, @texture) <= @size
   }
   claim are_in_order(@levels, @texture)
+  claim @size % @page_bytes == 0
 
   // Addresses use the tile that the layout reports, except in the tail.
   claim every level in @levels { uses_tile(level, @tile) }

@@ -228,3 +228,31 @@ proof fn area_is_rect(layout: Layout, rect: Rect, area: Area, offset: Int) {
     }
   }
 }
+
+proof fn rect_has_whole_blocks(layout: Layout, rect: Rect, inside: Pixel, other: Pixel) {
+  require layout.accepts(rect), rect.has(inside), layout.has_pixel(other)
+  claim layout.has_pixel(inside)
+  claim if layout.are_in_one_block(inside, other) { rect.has(other) }
+
+  level = layout.levels[rect.level]
+  block = layout.texture.block
+  span_has_whole_blocks(rect.x, rect.x + rect.width, block.width, level.width, inside.x, other.x)
+  span_has_whole_blocks(rect.y, rect.y + rect.height, block.height, level.height, inside.y, other.y)
+}
+
+proof fn span_has_whole_blocks(
+  start: Int,
+  end: Int,
+  block_side: Count,
+  level_side: Count,
+  inside: Int,
+  other: Int,
+) {
+  require is_span(start, end, block_side, level_side), start <= inside < end, 0 <= other
+  claim if other < level_side and inside / block_side == other / block_side { start <= other < end }
+
+  quotient_bound(inside, block_side, start / block_side)
+  quotient_bound(other, block_side, start / block_side)
+  quotient_bound(inside, block_side, end / block_side)
+  quotient_bound(other, block_side, end / block_side)
+}
