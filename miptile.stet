@@ -6,6 +6,8 @@
 
 pub module
 
+must not panic
+
 part texture, device, layout, address, rect, copying, pages
 
 // These are only for proofs.
