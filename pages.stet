@@ -105,13 +105,20 @@ fn add_pages(edit pages: List<Size>, first: Size, last: Size) {
     pages.has(page) == ((old pages).has(page) or first <= page <= last)
   }
 
-  first_new = if pages.last() == first { first + 1 } else { first }
-  for page in first_new..last + 1 {
-    invariant is_rising(pages) and ends_by(pages, page - 1)
+  if pages.last() != first { pages.push(first) }
+
+  // There are seldom more than a few. A `for` is compiled to vector code, which is slower for so
+  // few.
+  var page = first
+  while page != last {
+    invariant first <= page <= last and is_rising(pages) and ends_by(pages, page)
     invariant every other: Size {
-      pages.has(other) == ((old pages).has(other) or first <= other < page)
+      pages.has(other) == ((old pages).has(other) or first <= other <= page)
     }
 
+    decreases last - page
+
+    page += 1
     pages.push(page)
   }
 }

@@ -81,6 +81,10 @@ spec fn Patch.done_after(self) -> Done {
   Done { ..@done_before(), left: @bytes_from_left + @row_bytes }
 }
 
+proof fn low_bits_are_set(at: Size, step: PowerOfTwo) {
+  claim (at | (step - 1)) == at - (at & (step - 1)) + step - 1
+}
+
 proof fn patch_agrees(area: Area, patch: Patch, x: Int, y: Int) {
   require area.has_patch(patch), patch.has(x, y)
   claim area.has(x, y) and area.offset_at(x, y) == patch.offset_at(x, y)

@@ -129,7 +129,12 @@ Cuts is Iterator {
 
     if @at >= @end { return none }
     start = @at
-    @at = min(start - (start & (@step - 1)) + @step, @end)
+    last_before_cut = start | (@step - 1)
+    prove last_before_cut == start - (start & (@step - 1)) + @step - 1 by {
+      low_bits_are_set(start, @step)
+    }
+
+    @at = min(last_before_cut + 1, @end)
     Span { start, end: @at }
   }
 }
