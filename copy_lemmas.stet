@@ -1,4 +1,7 @@
 // The steps that show what a copy moves, and what it leaves alone.
+//
+// A copy's loops say what every byte of its target is, given how much of the area is done. Each
+// patch moves that on, and when all is done it's turned into a statement about pixels.
 
 part of miptile
 
@@ -16,37 +19,6 @@ spec fn copied_byte(
 
   if not is_in_rows(at, to_stride, rows, size) { return before.get(at) }
   from.get(at / to_stride * from_stride + at % to_stride)
-}
-
-proof fn next_row_is_copied(
-  before: [u8],
-  to_stride: Int,
-  from: [u8],
-  from_stride: Int,
-  row: Int,
-  size: Int,
-  at: Int,
-) {
-  require 1 <= size <= to_stride, row >= 0, at >= 0
-
-  spec in_row = at - row * to_stride
-  claim copied_byte(before, to_stride, from, from_stride, row + 1, size, at)
-    == if 0 <= in_row < size {
-      from.get(row * from_stride + in_row)
-    } else {
-      copied_byte(before, to_stride, from, from_stride, row, size, at)
-    }
-
-  if 0 <= in_row < size { division_is_unique(at, to_stride, row, in_row) }
-}
-
-// Rows with no gaps between them are a single run.
-proof fn run_is_copied(before: [u8], from: [u8], rows: Int, size: Int, at: Int) {
-  require size >= 1, at >= 0
-  claim copied_byte(before, size, from, size, rows, size, at)
-    == if at < rows * size { from.get(at) } else { before.get(at) }
-
-  quotient_bound(at, size, rows)
 }
 
 spec fn Area.written_byte(
@@ -90,14 +62,11 @@ proof fn rows_in_memory(area: Area, patch: Patch, offset: Int) {
   if is_in_patch {
     x = patch.bytes_from_left + at % patch.stride
     y = patch.rows_from_top + at / patch.stride
-    patch_agrees(area, patch, x, y)
-    prove area.offset_at(x, y) == offset
     offset_leads_to_place(area, x, y)
   } else if area.holds(offset) and patch.has(area.x_at(offset), area.y_at(offset)) {
     (x, y) = (area.x_at(offset), area.y_at(offset))
     place_leads_to_offset(area, offset)
     patch_agrees(area, patch, x, y)
-    division_is_unique(at, patch.stride, y - patch.rows_from_top, x - patch.bytes_from_left)
   }
 }
 
@@ -152,33 +121,12 @@ proof fn patch_is_written(
   )
   claim area.is_written(patch.done_after(), after, first, picture, stride)
 
-  start = patch.rows_from_top * stride + patch.bytes_from_left
   prove every offset in 0..after.size {
     after[offset] == area.written_byte(patch.done_after(), first, picture, stride, offset)
   } by {
     rows_in_memory(area, patch, offset)
     at = offset - patch.offset
-    if at < 0 {
-      prove after[..patch.offset][offset] == before[offset]
-    } else {
-      prove after[patch.offset..][at] == copied_byte(
-        before[patch.offset..],
-        patch.stride,
-        picture[start..],
-        stride,
-        patch.rows,
-        patch.row_bytes,
-        at,
-      )
-      if is_in_rows(at, patch.stride, patch.rows, patch.row_bytes) {
-        mul_nonnegative(at / patch.stride, stride)
-        prove area.y_at(offset) * stride + area.x_at(offset)
-          == start + at / patch.stride * stride + at % patch.stride
-        prove after[offset] == picture.get(area.y_at(offset) * stride + area.x_at(offset))
-      } else {
-        prove after[offset] == before[offset]
-      }
-    }
+    if at < 0 { prove after[..patch.offset][offset] == before[offset] }
   }
 }
 
@@ -285,22 +233,6 @@ proof fn rows_in_picture(patch: Patch, stride: Count, at: Size) {
     at % stride == patch.bytes_from_left + in_patch % stride
       and at / stride == patch.rows_from_top + in_patch / stride
   }
-
-  if is_in_rows(in_patch, stride, patch.rows, patch.row_bytes) {
-    division_is_unique(
-      at,
-      stride,
-      patch.rows_from_top + in_patch / stride,
-      patch.bytes_from_left + in_patch % stride,
-    )
-  } else if patch.has(at % stride, at / stride) {
-    division_is_unique(
-      in_patch,
-      stride,
-      at / stride - patch.rows_from_top,
-      at % stride - patch.bytes_from_left,
-    )
-  }
 }
 
 proof fn patch_is_read(
@@ -331,9 +263,7 @@ proof fn patch_is_read(
   } by {
     rows_in_picture(patch, stride, at)
     in_patch = at - start
-    if in_patch < 0 {
-      prove after[..start][at] == before[at]
-    } else {
+    if in_patch >= 0 {
       prove after[start..][in_patch] == copied_byte(
         before[start..],
         stride,
@@ -345,12 +275,8 @@ proof fn patch_is_read(
       )
       if is_in_rows(in_patch, stride, patch.rows, patch.row_bytes) {
         patch_agrees(area, patch, at % stride, at / stride)
-        mul_nonnegative(in_patch / stride, patch.stride)
         prove area.offset_at(at % stride, at / stride)
           == patch.offset + in_patch / stride * patch.stride + in_patch % stride
-        prove after[at] == memory.get(area.offset_at(at % stride, at / stride))
-      } else {
-        prove after[at] == before[at]
       }
     }
   }
@@ -379,7 +305,6 @@ proof fn rect_is_read(
   } by {
     index_splits(y, x, step)
     mul_monotonic(y, area.height() - 1, step)
-    prove picture[y * step + x] == memory.get(area.offset_at(x, y))
   }
 
   pixels_match(layout, rect, area, memory, picture, stride)

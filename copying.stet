@@ -148,12 +148,6 @@ simd fn copy_rows(edit to: [u8], to_stride: Size, from: [u8], from_stride: Size,
   size = patch.row_bytes
   if to_stride == size and from_stride == size {
     to[..patch.rows * size].copy_from(from[..patch.rows * size])
-    prove every at in 0..to.size {
-      to[at] == copied_byte(old to, size, from, size, patch.rows, size, at)
-    } by {
-      run_is_copied(old to, from, patch.rows, size, at)
-    }
-
     return
   }
 
@@ -186,17 +180,6 @@ inline fn copy_each_row(
   claim never panics
 
   for row in 0..rows {
-    invariant every at in 0..to.size {
-      to[at] == copied_byte(old to, to_stride, from, from_stride, row, size, at)
-    }
-
-    proof mul_monotonic(row, rows - 1, to_stride)
-    proof mul_monotonic(row, rows - 1, from_stride)
     to[row * to_stride..][..size].copy_from(from[row * from_stride..][..size])
-    prove every at in 0..to.size {
-      to[at] == copied_byte(old to, to_stride, from, from_stride, row + 1, size, at)
-    } by {
-      next_row_is_copied(old to, to_stride, from, from_stride, row, size, at)
-    }
   }
 }

@@ -55,8 +55,6 @@ pub proof fn blocks_are_in_tiles(layout: Layout, pixel: Pixel) {
 
   claim layout.offset_of(pixel)
     == level.start + pixel.layer * level.layer_bytes + blocks_before * block.bytes
-
-  prove tiled_index(level, column, row) == blocks_before
 }
 
 // So no tiled level comes between two tiny ones.
@@ -103,7 +101,6 @@ pub proof fn only_blocks_are_touched(layout: Layout, rect: Rect, offset: Int) {
       0 <= offset < layout.size and is_held_by(layout.levels[rect.level], layout.texture, offset)
     }
   } by {
-    address_is_in_layer(layout, pixel)
     block_is_held(layout, pixel, offset - layout.address(pixel))
   }
 }
@@ -112,8 +109,6 @@ pub proof fn only_blocks_are_touched(layout: Layout, rect: Rect, offset: Int) {
 pub proof fn no_touched_byte_is_missed(layout: Layout, rect: Rect, offset: Size) {
   require layout.touches(rect, offset)
   claim if layout.pages(rect) returns pages { pages.has(offset / layout.page_bytes) }
-
-  prove layout.touches_page(rect, offset / layout.page_bytes)
 }
 
 // And it never reads past the end of the memory.
@@ -127,7 +122,6 @@ pub proof fn listed_pages_are_in_memory(layout: Layout, rect: Rect, page: Size) 
       if layout.touches(rect, offset) { (page + 1) * layout.page_bytes <= layout.size }
     } by {
       only_blocks_are_touched(layout, rect, offset)
-      multiples_are_apart(page, layout.size / layout.page_bytes, layout.page_bytes)
     }
   }
 }

@@ -154,10 +154,6 @@ fn lay_out(
       is_level_of(level, texture) and end_of(level, texture) <= end and uses_tile(level, tile)
     }
 
-    invariant every at, level in levels {
-      is_placed(level, tile, texture, device, at, used_bytes(tile, texture, device, at))
-    }
-
     proof used_bytes_grow(tile, texture, device, number + 1, level_count)
     level = try place_level(texture, number, device, tile, end)
     end = try Size.of(

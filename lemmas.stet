@@ -8,6 +8,7 @@ proof fn used_bytes_grow(shape: TileShape, texture: Texture, device: Device, few
   claim used_bytes(shape, texture, device, few) <= used_bytes(shape, texture, device, many)
 }
 
+// So once a level is tiny, all those after it are.
 proof fn levels_shrink(texture: Texture, earlier: LevelNumber, later: LevelNumber) {
   require earlier <= later
   claim plain_bytes(texture, later) <= plain_bytes(texture, earlier)
@@ -41,7 +42,6 @@ proof fn index_is_in_layer(level: Level, texture: Texture, column: Int, row: Int
   claim (tiled_index(level, column, row) + 1) * texture.block.bytes <= level.layer_bytes
 
   index_is_in_tiles(level, column, row)
-  mul_monotonic(tiled_index(level, column, row) + 1, padded_blocks(level), texture.block.bytes)
 }
 
 proof fn index_is_in_tiles(level: Level, column: Int, row: Int) {

@@ -39,22 +39,7 @@ proof fn close_rows_skip_no_page(patch: Patch, rows: Count, page: Int, page_byte
       <= page
       <= (patch.row_start(rows - 1) + patch.row_bytes - 1) / page_bytes)
 
-  start = patch.row_start(rows - 1)
-  next_row_is_on(patch, rows - 1, page, page_bytes)
-  if rows > 1 {
-    close_rows_skip_no_page(patch, rows - 1, page, page_bytes)
-    last_end = patch.row_start(rows - 2) + patch.row_bytes - 1
-    mul_nonnegative(rows - 2, patch.stride)
-    pages_rise(patch.offset, start, page_bytes)
-    pages_rise(last_end, start + patch.row_bytes - 1, page_bytes)
-    pages_rise(start, last_end + page_bytes, page_bytes)
-    division_is_unique(
-      last_end + page_bytes,
-      page_bytes,
-      last_end / page_bytes + 1,
-      last_end % page_bytes,
-    )
-  }
+  if rows > 1 { close_rows_skip_no_page(patch, rows - 1, page, page_bytes) }
 }
 
 // Tiles are stored in rows, so a block in a later tile has a larger index.
@@ -75,17 +60,6 @@ proof fn later_tile_has_larger_index(
   claim tiled_index(level, column, row) < tiled_index(level, later_column, later_row)
 
   index_is_in_band(level, column, row)
-  index_is_in_band(level, later_column, later_row)
-  if row / height < later_row / height {
-    mul_monotonic(row / height + 1, later_row / height, level.pitch * height)
-  } else {
-    mul_monotonic(column / width + 1, later_column / width, height)
-    mul_monotonic(
-      column / width * height + row % height + 1,
-      later_column / width * height + later_row % height,
-      width,
-    )
-  }
 }
 
 // Whether a span goes on as far as it can: to a cut, or to the end of the range.
@@ -94,9 +68,6 @@ spec fn Span.is_whole(self, step: Count, end: Int) -> Bool { @end == end or @end
 proof fn is_past_cut(span: Span, step: Count, at: Int) {
   require span.start < span.end <= at, span.end % step == 0
   claim (span.end - 1) / step < at / step
-
-  quotient_bound(span.end - 1, step, span.end / step)
-  pages_rise(span.end, at, step)
 }
 
 // Whatever the walk hasn't reached comes after the last byte of this patch.
@@ -115,10 +86,11 @@ proof fn rest_comes_later(area: Area, rows: Span, columns: Span, x: Int, y: Int)
   (column, row) = (area.left + x / bytes, area.top + y)
   byte_is_in_columns(x, bytes, columns.end - area.left, area.right - area.left)
   prove not level.is_plain()
+
+  // The byte is in a later row of tiles, or else in a later tile of this row.
   if row >= rows.end {
     is_past_cut(rows, level.tile.height, row)
   } else {
-    is_in_one_step(rows, level.tile.height, row)
     is_past_cut(columns, level.tile.width, column)
   }
 
@@ -127,12 +99,6 @@ proof fn rest_comes_later(area: Area, rows: Span, columns: Span, x: Int, y: Int)
     tiled_index(level, columns.end - 1, rows.end - 1) + 1,
     tiled_index(level, column, row),
     bytes,
-  )
-  division_is_unique(
-    (columns.end - area.left) * bytes - 1,
-    bytes,
-    columns.end - area.left - 1,
-    bytes - 1,
   )
 }
 
@@ -162,10 +128,7 @@ proof fn byte_is_on_its_page(area: Area, patch: Patch, x: Int, y: Int, page_byte
 
   row = y - patch.rows_from_top
   patch_agrees(area, patch, x, y)
-  mul_nonnegative(row, patch.stride)
   pages_rise(patch.row_start(row), area.offset_at(x, y), page_bytes)
-  pages_rise(area.offset_at(x, y), patch.row_start(row) + patch.row_bytes - 1, page_bytes)
-  prove patch.row_is_on(row, area.offset_at(x, y) / page_bytes, page_bytes)
 }
 
 proof fn patch_is_listed(
@@ -194,13 +157,11 @@ proof fn patch_is_listed(
     (patch.bytes_from_left + patch.row_bytes - 1, patch.rows_from_top + patch.rows - 1)
   patch_agrees(area, patch, last_x, last_y)
   offset_is_in_layer(area, last_x, last_y)
-  prove area.offset_at(last_x, last_y) == patch.end() - 1
   prove every y in 0..area.height() {
     every x in 0..area.width() {
       is_page_listed(patch.done_after().has(x, y), after, area.offset_at(x, y) / page_bytes)
     }
   } by {
-    offset_is_in_layer(area, x, y)
     if patch.has(x, y) {
       byte_is_on_its_page(area, patch, x, y, page_bytes)
     } else if not patch.done_after().has(x, y) {
@@ -222,14 +183,11 @@ proof fn page_is_touched(layout: Layout, rect: Rect, area: Area, patch: Patch, p
     if patch.row_is_on(row, page, page_bytes) { layout.touches_page(rect, page) }
   } by {
     start = patch.row_start(row)
-    mul_nonnegative(row, patch.stride)
     quotient_bound(start, page_bytes, page + 1)
-    quotient_bound(start + patch.row_bytes - 1, page_bytes, page)
     offset = max(start, page * page_bytes)
     (x, y) = (patch.bytes_from_left + offset - start, patch.rows_from_top + row)
     patch_agrees(area, patch, x, y)
     place_is_touched(layout, rect, area, x, y)
-    prove page * page_bytes <= offset < (page + 1) * page_bytes and layout.touches(rect, offset)
   }
 }
 

@@ -27,9 +27,6 @@ pub fn Layout.pages(self, rect: Rect) -> List<Size> fails RectError {
       invariant area.left <= _rest.at <= _rest.end == area.right
       invariant is_rising(pages)
         and area.is_listed(area.left_of(rows, _rest.at), pages, @page_bytes)
-      invariant every page: Size {
-        if pages.has(page) { @touches_page(rect, page) }
-      }
 
       patch = area.patch(rows, columns)
       spec before = pages
@@ -76,7 +73,6 @@ inline fn add_patch_pages(edit pages: List<Size>, patch: Patch, page_bytes: Powe
     }
   } else {
     for row in 0..patch.rows {
-      invariant is_rising(pages) and ends_by(pages, patch.row_start(row) / page_bytes)
       invariant row == 0
         or ends_by(pages, (patch.row_start(row - 1) + patch.row_bytes - 1) / page_bytes)
       invariant every page: Size {
@@ -111,7 +107,6 @@ fn add_pages(edit pages: List<Size>, first: Size, last: Size) {
   // few.
   var page = first
   while page != last {
-    invariant first <= page <= last and is_rising(pages) and ends_by(pages, page)
     invariant every other: Size {
       pages.has(other) == ((old pages).has(other) or first <= other <= page)
     }

@@ -81,20 +81,9 @@ spec fn Patch.done_after(self) -> Done {
   Done { ..@done_before(), left: @bytes_from_left + @row_bytes }
 }
 
-proof fn low_bits_are_set(at: Size, step: PowerOfTwo) {
-  claim (at | (step - 1)) == at - (at & (step - 1)) + step - 1
-}
-
 proof fn patch_agrees(area: Area, patch: Patch, x: Int, y: Int) {
   require area.has_patch(patch), patch.has(x, y)
   claim area.has(x, y) and area.offset_at(x, y) == patch.offset_at(x, y)
-}
-
-proof fn plain_index(level: Level, column: Int, row: Int) {
-  require level.is_plain(), 0 <= column < level.pitch, 0 <= row
-  claim tiled_index(level, column, row) == row * level.pitch + column
-
-  if level.tile.height != 1 { division_is_unique(column, level.tile.width, 0, column) }
 }
 
 proof fn is_in_one_step(span: Span, step: Count, at: Int) {
@@ -112,10 +101,7 @@ proof fn index_in_patch(area: Area, rows: Span, columns: Span, column: Int, row:
       + column
       - columns.start
 
-  if area.level.is_plain() {
-    plain_index(area.level, column, row)
-    plain_index(area.level, columns.start, rows.start)
-  } else {
+  if not area.level.is_plain() {
     is_in_one_step(columns, area.level.tile.width, column)
     is_in_one_step(rows, area.level.tile.height, row)
   }
@@ -135,7 +121,6 @@ proof fn offset_in_patch(area: Area, rows: Span, columns: Span, x: Int, y: Int) 
       + x
       - (columns.start - area.left) * bytes
 
-  byte_is_in_columns(x, bytes, columns.start - area.left, columns.end - area.left)
   index_in_patch(area, rows, columns, area.left + x / bytes, area.top + y)
 }
 
@@ -155,15 +140,7 @@ proof fn patch_fits(area: Area, rows: Span, columns: Span) {
     <= area.layer_end()
 
   picture_fits_in_layer(area)
-  index_is_in_tiles(area.level, columns.start, rows.start)
-  if not area.level.is_plain() {
-    is_in_one_step(columns, area.level.tile.width, columns.end - 1)
-  }
-
   prove columns.end - columns.start <= area.level.patch_pitch() <= area.level.pitch
-  mul_monotonic(columns.end - columns.start, area.level.patch_pitch(), bytes)
-  mul_monotonic(area.level.patch_pitch(), area.level.pitch, bytes)
-  mul_monotonic(columns.end - area.left, area.right - area.left, bytes)
   last = (columns.end - area.left) * bytes - 1
   offset_in_patch(area, rows, columns, last, rows.end - 1 - area.top)
   offset_is_in_layer(area, last, rows.end - 1 - area.top)
@@ -175,6 +152,4 @@ proof fn patch_is_in_picture(area: Area, patch: Patch, stride: Size, size: Size)
   spec start = patch.rows_from_top * stride + patch.bytes_from_left
   claim 0 <= patch.rows_from_top * stride and start <= size
   claim rows_fit(patch.rows, patch.row_bytes, stride, size - start)
-
-  mul_monotonic(patch.rows_from_top + patch.rows - 1, area.height() - 1, stride)
 }

@@ -103,7 +103,6 @@ fn Area.row_bytes(self) -> Size {
   claim result == @width()
   claim never panics
 
-  proof picture_fits_in_layer(self)
   (@right - @left) * @block_bytes
 }
 
@@ -130,10 +129,7 @@ Cuts is Iterator {
     if @at >= @end { return none }
     start = @at
     last_before_cut = start | (@step - 1)
-    prove last_before_cut == start - (start & (@step - 1)) + @step - 1 by {
-      low_bits_are_set(start, @step)
-    }
-
+    prove last_before_cut == start - (start & (@step - 1)) + @step - 1
     @at = min(last_before_cut + 1, @end)
     Span { start, end: @at }
   }

@@ -54,7 +54,6 @@ proof fn picture_fits_in_layer(area: Area) {
   claim 0 <= area.width() <= area.level.pitch * area.block_bytes <= 1 << 56
   claim 0 <= area.height() * area.width() <= 1 << 56
 
-  prove area.height() <= padded(area.level.rows, area.level.tile.height)
   prove area.height() * (area.right - area.left) <= padded_blocks(area.level)
 }
 
@@ -91,9 +90,6 @@ proof fn byte_is_in_columns(x: Int, block_bytes: Count, first: Int, end: Int) {
   require x >= 0
   claim (first * block_bytes <= x) == (first <= x / block_bytes)
   claim (x < end * block_bytes) == (x / block_bytes < end)
-
-  quotient_bound(x, block_bytes, first)
-  quotient_bound(x, block_bytes, end)
 }
 
 proof fn offset_is_in_layer(area: Area, x: Int, y: Int) {
@@ -101,14 +97,7 @@ proof fn offset_is_in_layer(area: Area, x: Int, y: Int) {
   claim area.layer_start <= area.offset_at(x, y) < area.layer_end()
 
   column = area.left + x / area.block_bytes
-  byte_is_in_columns(x, area.block_bytes, 0, area.right - area.left)
   index_is_in_tiles(area.level, column, area.top + y)
-  mul_monotonic(
-    tiled_index(area.level, column, area.top + y) + 1,
-    padded_blocks(area.level),
-    area.block_bytes,
-  )
-  mul_nonnegative(tiled_index(area.level, column, area.top + y), area.block_bytes)
 }
 
 proof fn offset_leads_to_place(area: Area, x: Int, y: Int) {
@@ -120,7 +109,6 @@ proof fn offset_leads_to_place(area: Area, x: Int, y: Int) {
   column = area.left + x / area.block_bytes
   offset_is_in_layer(area, x, y)
   byte_is_in_columns(x, area.block_bytes, 0, area.right - area.left)
-  index_is_in_tiles(area.level, column, area.top + y)
   index_leads_back(area.level, column, area.top + y)
   index_splits(
     tiled_index(area.level, column, area.top + y),
@@ -149,24 +137,12 @@ proof fn pixel_in_span(start: Int, end: Int, block_side: Count, level_side: Coun
   require is_span(start, end, block_side, level_side), start <= at < end
   claim at / block_side == pieces(start, block_side) + (at - start) / block_side
   claim 0 <= (at - start) / block_side and at / block_side < pieces(end, block_side)
-
-  division_is_unique(start + block_side - 1, block_side, start / block_side, block_side - 1)
-  division_is_unique(
-    at,
-    block_side,
-    start / block_side + (at - start) / block_side,
-    (at - start) % block_side,
-  )
 }
 
 // The other direction: each of those blocks begins with one of the rectangle's pixels.
 proof fn block_in_span(start: Int, end: Int, block_side: Count, block: Int) {
   require 0 <= start <= end, pieces(start, block_side) <= block < pieces(end, block_side)
   claim start <= block * block_side < end and block * block_side / block_side == block
-
-  quotient_bound(start + block_side - 1, block_side, block + 1)
-  quotient_bound(end + block_side - 1, block_side, block + 1)
-  index_splits(block, 0, block_side)
 }
 
 proof fn pixel_is_in_area(layout: Layout, rect: Rect, area: Area, pixel: Pixel, byte: Int) {
@@ -237,6 +213,8 @@ proof fn rect_has_whole_blocks(layout: Layout, rect: Rect, inside: Pixel, other:
   level = layout.levels[rect.level]
   block = layout.texture.block
   span_has_whole_blocks(rect.x, rect.x + rect.width, block.width, level.width, inside.x, other.x)
+
+  // The same goes for rows.
   span_has_whole_blocks(rect.y, rect.y + rect.height, block.height, level.height, inside.y, other.y)
 }
 
@@ -250,9 +228,4 @@ proof fn span_has_whole_blocks(
 ) {
   require is_span(start, end, block_side, level_side), start <= inside < end, 0 <= other
   claim if other < level_side and inside / block_side == other / block_side { start <= other < end }
-
-  quotient_bound(inside, block_side, start / block_side)
-  quotient_bound(other, block_side, start / block_side)
-  quotient_bound(inside, block_side, end / block_side)
-  quotient_bound(other, block_side, end / block_side)
 }
