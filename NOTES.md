@@ -14,5 +14,5 @@
 5. The tile shape is one that the device permits, and no permitted shape would take less memory.
 
 ## Other rules
-- An empty rectangle has to be inside its level and on the block grid, like any other. It then copies nothing and touches no page.
+- An empty rectangle has to be inside its level and on the block grid, like any other, and a copy still needs the whole memory and a stride as long as its row. It then copies nothing and touches no page.
 - Memory and pictures may be longer than they need to be. The extra bytes are left alone.

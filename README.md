@@ -64,15 +64,37 @@ A copy goes through memory in order, a tile's row at a time, or in a single run 
 bench/main.stet measures these, and is built as the demo is.
 
 ## What's proved
-For every texture and device:
-- The chosen shape is a permitted one, and no permitted shape would take less memory. A texture is refused only for the three reasons above.
+For every texture, device, rectangle and buffer:
+
+**Layout**
+- The chosen shape is a permitted one, no permitted shape would take less memory, and the earliest wins a tie. A texture is refused only for the three reasons above.
+- Each level has the size and the start that "The layout" gives it. It's in the tail just when it's within the device's limit, and no tiled level comes after one that is.
+- Blocks are in the order given there, in tiles of the shape that the layout reports.
+
+**Addresses**
 - Every pixel of every layer and level has an offset, and its whole block is inside the memory. No two blocks share a byte.
-- Each byte of a block leads back to that block, and whatever `locate` finds leads back to its offset. Neither call can panic.
-- A `write` or `read` that's refused changes nothing.
+- Each byte of a block leads back to that block, and whatever `locate` finds leads back to its offset.
+
+**Copies**
+- A `write` puts each block of the picture at its pixels' offset, and changes no other byte: no pixel outside the rectangle, no padding, and nothing after the texture.
+- A `read` fetches each block of the rectangle, and changes nothing between the picture's rows or after them.
+- A copy is refused only if its rectangle is, or if the memory, the picture or the stride is too short. It then changes nothing.
+- `whole` covers just the pixels of its layer and level, and `picture_bytes` is the size of a rectangle's blocks.
+
+**Pages**
+- `pages` lists a page just when it holds a byte of one of the rectangle's blocks, so it has every page that a `write` changes. They're in rising order, each once, and inside the memory.
+
+No call can panic, and laying out, copying and listing pages always come to an end.
+
+The claims are at the top of each public function and in laws.stet, and their terms are in rules.stet and rect_rules.stet. The files named for lemmas only hold steps, so you needn't read them to know what's proved.
+
+The proofs stop at these:
+- They assume that memory doesn't run out. `pages` needs 8 bytes for each page that it lists, however large the rectangle is.
+- They count pages from the start of your memory. Nothing checks that it begins on a page boundary, or that it was written with the same layout.
+- They say what a call's buffers hold afterward, and nothing about its speed or how long its runs are.
 
 ## What's only tested
-- A `write` stores the whole rectangle and changes nothing outside it, and a `read` fetches it and changes nothing else in the picture.
-- The listed pages are exactly those touched.
-- Which rectangles and buffers are refused, which shape wins a tie, and exactly where each level starts.
+- Which error a refused call gives.
+- That `headset` has the rules in the table above. The proofs hold for any device, so they wouldn't notice a change to it.
 
-The tests compare the package with a plain version that lists the owner of every byte (tests/model.tests), on small random textures and devices. test/large.stet runs it on textures of up to 250 MB. In laying out, copying and listing pages, the indexes and sums that aren't proved are checked as they run.
+The tests also check the proved rules another way, in case a claim has a mistake. They compare the package with a plain version that lists the owner of every byte (tests/model.tests), on small random textures and devices, and copy rows of every size up to 2100 bytes. test/large.stet runs the built package on textures of up to 250 MB, and test/past_4gb.stet on rectangles that lie past 4 GB in memory or in the picture.
