@@ -89,6 +89,7 @@ No call can panic, and laying out, copying and listing pages always come to an e
 The claims are at the top of each public function and in laws.stet, and their terms are in rules.stet and rect_rules.stet. The files named for lemmas only hold steps, so you needn't read them to know what's proved.
 
 The proofs stop at these:
+- They start from values that fit their types. A width of 0, or a tile's side that isn't a power of two, is caught by a check in your own code as you build the value, which panics if it gets as far as running.
 - They assume that memory doesn't run out. `pages` needs 8 bytes for each page that it lists, however large the rectangle is.
 - They count pages from the start of your memory. Nothing checks that it begins on a page boundary, or that it was written with the same layout.
 - They say what a call's buffers hold afterward, and nothing about its speed or how long its runs are.
