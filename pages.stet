@@ -106,7 +106,7 @@ fn add_pages(edit pages: List<Size>, first: Size, last: Size) {
   // There are seldom more than a few. A `for` is compiled to vector code, which is slower for so
   // few.
   var page = first
-  while page != last {
+  while page < last {
     invariant every other: Size {
       pages.has(other) == ((old pages).has(other) or first <= other <= page)
     }
