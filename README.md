@@ -84,7 +84,7 @@ For every texture, device, rectangle and buffer:
 **Pages**
 - `pages` lists a page just when it holds a byte of one of the rectangle's blocks, so it has every page that a `write` changes. They're in rising order, each once, and inside the memory.
 
-No call can panic, and laying out, copying and listing pages always come to an end.
+No call can panic, and laying out, copying and listing pages always come to an end. So your own program can say `must not panic` and `must terminate`, as the one in test/importer.sh does.
 
 The claims are at the top of each public function and in laws.stet, and their terms are in rules.stet and rect_rules.stet. The files named for lemmas only hold steps, so you needn't read them to know what's proved.
 

@@ -72,7 +72,9 @@ fn Layout.find_level(self, layer: Int, level: Int) -> read Level? {
 
 // Returns how many blocks come before this one in its layer, counting those that fill tiles out.
 inline fn Level.index_of(self, column: Size, row: Size) -> Int {
+  proved require tiled_index(self, column, row) <= 1 << 56
   claim result == tiled_index(self, column, row)
+  claim never panics
 
   column_in_tile = column & (@tile.width - 1)
   row_in_tile = row & (@tile.height - 1)
@@ -92,8 +94,9 @@ inline fn Level.index_of(self, column: Size, row: Size) -> Int {
 
 // Returns the column and row that have this index. They may be past the level's edges.
 inline fn Level.block_at(self, index: Size) -> (Int, Int) {
-  proved require @pitch % @tile.width == 0
+  proved require @pitch % @tile.width == 0 and @pitch * @tile.height <= 1 << 56
   claim result.0 == column_at(self, index) and result.1 == row_at(self, index)
+  claim never panics
 
   // A band is one row of tiles, and a line is one row of blocks in a tile.
   band_blocks = @pitch * @tile.height

@@ -8,6 +8,14 @@ proof fn used_bytes_grow(shape: TileShape, texture: Texture, device: Device, few
   claim used_bytes(shape, texture, device, few) <= used_bytes(shape, texture, device, many)
 }
 
+// Each halving takes one bit off a side.
+proof fn bits_count_levels(side: Int, bits: Int) {
+  require bits >= 1, 1 << (bits - 1) <= side < 1 << bits
+  claim chain_length(side) == bits
+
+  if bits > 1 { bits_count_levels(side / 2, bits - 1) }
+}
+
 // So once a level is tiny, all those after it are.
 proof fn levels_shrink(texture: Texture, earlier: LevelNumber, later: LevelNumber) {
   require earlier <= later

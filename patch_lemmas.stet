@@ -7,16 +7,20 @@ spec fn Span.is_uncut(self, step: Count) -> Bool {
   @start < @end and @start / step == (@end - 1) / step
 }
 
+// This stands in for `is_plain`, since an importer's proofs don't assume that ordinary code returns
+// when a spec function calls it.
+spec fn Level.has_plain_rows(self) -> Bool { @tile.height == 1 or @tile.width == @pitch }
+
 spec fn Level.row_step(self) -> Count {
-  if @is_plain() { uncut } else { @tile.height }
+  if @has_plain_rows() { uncut } else { @tile.height }
 }
 
 spec fn Level.column_step(self) -> Count {
-  if @is_plain() { uncut } else { @tile.width }
+  if @has_plain_rows() { uncut } else { @tile.width }
 }
 
 spec fn Level.patch_pitch(self) -> Int {
-  if @is_plain() { @pitch } else { @tile.width }
+  if @has_plain_rows() { @pitch } else { @tile.width }
 }
 
 // Whether these spans make one of the area's patches.
@@ -101,7 +105,7 @@ proof fn index_in_patch(area: Area, rows: Span, columns: Span, column: Int, row:
       + column
       - columns.start
 
-  if not area.level.is_plain() {
+  if not area.level.has_plain_rows() {
     is_in_one_step(columns, area.level.tile.width, column)
     is_in_one_step(rows, area.level.tile.height, row)
   }

@@ -136,7 +136,11 @@ Cuts is Iterator {
 }
 
 // If tiles are one row high, or only one fits across, the level is really just plain rows.
-fn Level.is_plain(self) -> Bool { @tile.height == 1 or @tile.width == @pitch }
+fn Level.is_plain(self) -> Bool {
+  claim result == @has_plain_rows()
+
+  @tile.height == 1 or @tile.width == @pitch
+}
 
 // No level is wider or higher than this, so it's a step that cuts nothing.
 const uncut = 1 << 56

@@ -109,7 +109,12 @@ spec fn are_in_order(levels: [Level], texture: Texture) -> Bool {
 
 pub spec fn levels_asked(texture: Texture) -> Int { texture.levels else full_chain(texture) }
 
-pub spec fn full_chain(texture: Texture) -> Int { max(texture.width, texture.height).bit_width() }
+pub spec fn full_chain(texture: Texture) -> Int { chain_length(max(texture.width, texture.height)) }
+
+// How many levels it takes to halve a side down to one pixel.
+spec fn chain_length(side: Int) -> Int {
+  if side <= 1 { 1 } else { 1 + chain_length(side / 2) }
+}
 
 spec fn halved(side: Int, times: Int) -> Int { max(side >> max(times, 0), 1) }
 

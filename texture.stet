@@ -23,7 +23,13 @@ pub type LevelCount = Int where 1 <= it <= 57
 type LevelNumber = Int where 0 <= it < 57
 
 // Returns the number of levels that it takes to get down to one pixel.
-pub fn Texture.max_levels(self) -> LevelCount { max(@width, @height).bit_width() }
+pub fn Texture.max_levels(self) -> LevelCount {
+  claim result == full_chain(self)
+
+  side = max(@width, @height)
+  proof bits_count_levels(side, side.bit_width())
+  side.bit_width()
+}
 
 // Returns a level's width and height in pixels.
 fn Texture.pixels_at(self, level: LevelNumber) -> (Count, Count) {
