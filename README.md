@@ -84,6 +84,9 @@ For every texture, device, rectangle and buffer:
 **Pages**
 - `pages` lists a page just when it holds a byte of one of the rectangle's blocks, so it has every page that a `write` changes. They're in rising order, each once, and inside the memory.
 
+**Errors**
+- A refusal's error names something that's really wrong. For a texture, it's the first of the three reasons that applies. A copy only blames a buffer or the stride if its rectangle is accepted.
+
 No call can panic, and laying out, copying and listing pages always come to an end. So your own program can say `must not panic` and `must terminate`, as the one in test/importer.sh does.
 
 The claims are at the top of each public function and in laws.stet, and their terms are in rules.stet and rect_rules.stet. The files named for lemmas only hold steps, so you needn't read them to know what's proved.
@@ -95,7 +98,6 @@ The proofs stop at these:
 - They say what a call's buffers hold afterward, and nothing about its speed or how long its runs are.
 
 ## What's only tested
-- Which error a refused call gives.
 - That `headset` has the rules in the table above. The proofs hold for any device, so they wouldn't notice a change to it.
 
 The tests also check the proved rules another way, in case a claim has a mistake. They compare the package with a plain version that lists the owner of every byte (tests/model.tests), on small random textures and devices, and copy rows of every size up to 2100 bytes. test/large.stet runs the built package on textures of up to 250 MB, and test/past_4gb.stet on rectangles that lie past 4 GB in memory or in the picture.

@@ -21,6 +21,7 @@ BufferError is Shown {
 // Returns the size of a rectangle's picture, with no gap between rows.
 pub fn Layout.picture_bytes(self, rect: Rect) -> Size fails RectError {
   claim succeeds == @accepts(rect)
+  claim if fails error { @has_rect_fault(rect, error) }
   claim if succeeds { result == @picture_rows(rect) * @picture_row_bytes(rect) }
   claim never panics
 
@@ -33,6 +34,11 @@ pub fn Layout.picture_bytes(self, rect: Rect) -> Size fails RectError {
 pub fn Layout.write(self, edit memory: [u8], rect: Rect, picture: [u8], stride: Size? = none)
     fails RectError | BufferError {
   claim succeeds == @can_copy(rect, memory.size, picture.size, stride)
+  claim if fails RectError(error) { @has_rect_fault(rect, error) }
+  claim if fails BufferError(error) {
+    @has_buffer_fault(rect, memory.size, picture.size, stride, error)
+  }
+
   claim if fails { memory == old memory }
   claim if succeeds { @matches(memory, rect, picture, stride) }
   claim every offset in 0..memory.size {
@@ -75,6 +81,11 @@ pub fn Layout.write(self, edit memory: [u8], rect: Rect, picture: [u8], stride: 
 pub fn Layout.read(self, memory: [u8], rect: Rect, edit picture: [u8], stride: Size? = none)
     fails RectError | BufferError {
   claim succeeds == @can_copy(rect, memory.size, picture.size, stride)
+  claim if fails RectError(error) { @has_rect_fault(rect, error) }
+  claim if fails BufferError(error) {
+    @has_buffer_fault(rect, memory.size, picture.size, stride, error)
+  }
+
   claim if fails { picture == old picture }
   claim if succeeds { @matches(memory, rect, picture, stride) }
   claim every at in 0..picture.size {
@@ -117,6 +128,8 @@ pub fn Layout.read(self, memory: [u8], rect: Rect, edit picture: [u8], stride: S
 fn Area.checked_stride(self, given: Size?, picture_size: Size) -> Size fails BufferError {
   spec wanted = given else @width()
   claim succeeds == rows_fit(@height(), @width(), wanted, picture_size)
+  claim (fails :short_stride) == (wanted < @width())
+  claim never fails :short_memory
   claim if succeeds { result == wanted }
   claim never panics
 

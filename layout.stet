@@ -65,6 +65,11 @@ pub fn Layout.new(texture: Texture, device: Device) -> Layout fails LayoutError 
       is_permitted(shape, texture, device) and total_bytes(shape, texture, device) <= 1 << 56
     })
 
+  // A refusal gives the first of the three reasons that applies.
+  claim (fails :too_many_levels) == (levels_asked(texture) > full_chain(texture))
+  claim if fails :no_permitted_shape { not has_permitted_shape(texture, device) }
+  claim if fails :too_large { has_permitted_shape(texture, device) }
+
   claim if succeeds {
     device.tile_shapes.has(result.tile)
       and is_permitted(result.tile, texture, device)
@@ -96,6 +101,9 @@ pub fn Layout.new(texture: Texture, device: Device) -> Layout fails LayoutError 
 
   var best: Layout? = none, is_any_permitted = false
   for at, shape in device.tile_shapes {
+    invariant is_any_permitted
+      == any tried in device.tile_shapes[..at] { is_permitted(tried, texture, device) }
+
     invariant if best is some(smallest) {
       is_any_permitted
         and device.tile_shapes.has(smallest.tile)

@@ -6,6 +6,7 @@ part of miptile
 // begins at offset `n * page_bytes`.
 pub fn Layout.pages(self, rect: Rect) -> List<Size> fails RectError {
   claim succeeds == @accepts(rect)
+  claim if fails error { @has_rect_fault(rect, error) }
   claim if succeeds {
     every page: Size { result.has(page) == @touches_page(rect, page) }
   }

@@ -44,6 +44,7 @@ type Patch {
 // Returns the rectangle that covers one layer of a level.
 pub fn Layout.whole(self, layer: Int = 0, level: Int = 0) -> Rect fails RectError {
   claim succeeds == (0 <= layer < @texture.layers and 0 <= level < @levels.size)
+  claim succeeds or fails :outside
   claim if succeeds {
     @accepts(result) and every pixel: Pixel {
       result.has(pixel) == (@has_pixel(pixel) and pixel.layer == layer and pixel.level == level)
@@ -58,6 +59,7 @@ pub fn Layout.whole(self, layer: Int = 0, level: Int = 0) -> Rect fails RectErro
 
 fn Layout.area_of(self, rect: Rect) -> Area fails RectError {
   claim succeeds == @accepts(rect)
+  claim if fails error { @has_rect_fault(rect, error) }
   claim if succeeds { result.is_of(self, rect) and result.layer_end() <= @size }
   claim if succeeds {
     result.width() == @picture_row_bytes(rect) and result.height() == @picture_rows(rect)

@@ -24,6 +24,21 @@ spec fn is_span(start: Int, end: Int, block_side: Count, level_side: Count) -> B
     and (end % block_side == 0 or end == level_side)
 }
 
+// Whether an error says what's wrong with a rectangle.
+pub spec fn Layout.has_rect_fault(self, rect: Rect, error: RectError) -> Bool {
+  match error {
+    :outside => not @is_inside(rect)
+    :splits_block => @is_inside(rect) and not @accepts(rect)
+  }
+}
+
+spec fn Layout.is_inside(self, rect: Rect) -> Bool {
+  level = @levels.get(rect.level) else return false
+  0 <= rect.layer < @texture.layers
+    and 0 <= rect.x <= rect.x + rect.width <= level.width
+    and 0 <= rect.y <= rect.y + rect.height <= level.height
+}
+
 // Whether the byte at an offset belongs to the block of any of the rectangle's pixels.
 pub spec fn Layout.touches(self, rect: Rect, offset: Int) -> Bool {
   opaque
@@ -92,6 +107,25 @@ pub spec fn Layout.can_copy(
       @picture_stride(rect, stride),
       picture_size,
     )
+}
+
+// Whether the rectangle is accepted, and what an error calls too short really is.
+pub spec fn Layout.has_buffer_fault(
+  self,
+  rect: Rect,
+  memory_size: Int,
+  picture_size: Int,
+  stride: Size?,
+  error: BufferError,
+) -> Bool {
+  row_bytes = @picture_row_bytes(rect)
+  step = @picture_stride(rect, stride)
+  @accepts(rect) and match error {
+    :short_memory => memory_size < @size
+    :short_stride => step < row_bytes
+    :short_picture =>
+      step >= row_bytes and not rows_fit(@picture_rows(rect), row_bytes, step, picture_size)
+  }
 }
 
 // Whether rows that begin `stride` bytes apart don't overlap, and end within `size` bytes.

@@ -7,6 +7,10 @@ pub spec fn is_permitted(shape: TileShape, texture: Texture, device: Device) -> 
   device.min_tile_bytes <= bytes <= device.max_tile_bytes
 }
 
+pub spec fn has_permitted_shape(texture: Texture, device: Device) -> Bool {
+  any shape in device.tile_shapes { is_permitted(shape, texture, device) }
+}
+
 // The memory that a texture would take with this shape, however large that is.
 pub spec fn total_bytes(shape: TileShape, texture: Texture, device: Device) -> Int {
   used = used_bytes(shape, texture, device, levels_asked(texture))
