@@ -98,6 +98,7 @@ The proofs stop at these:
 - They say what a call's buffers hold afterward, and nothing about its speed or how long its runs are.
 
 ## What's only tested
+- That a copy's runs are long: a row is only cut where its next block is somewhere else in memory. That rows without gaps are then joined into one run is only timed, in bench/main.stet.
 - That `headset` has the rules in the table above. The proofs hold for any device, so they wouldn't notice a change to it.
 
 The tests also check the proved rules another way, in case a claim has a mistake. They compare the package with a plain version that lists the owner of every byte (tests/model.tests), on small random textures and devices, and copy rows of every size up to 2100 bytes. test/large.stet runs the built package on textures of up to 250 MB, and test/past_4gb.stet on rectangles that lie past 4 GB in memory or in the picture.
