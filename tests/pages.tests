@@ -77,3 +77,10 @@ test "a layer or a level that starts past 4 GB has its own pages" {
   expect layout.pages(Rect { ..corner, layer: 64 }) == [64 << 14]
   expect layout.pages(Rect { ..corner, level: 1 }) == [65 << 14]
 }
+
+// A walk down all its rows of tiles would end too, so the claims don't rule that out.
+test "an empty rectangle is answered at once, however tall it is" {
+  texture = Texture { width: 256, height: 1 << 46, block: Block { bytes: 4 }, levels: 1 }
+  layout = Layout(texture, headset)
+  expect layout.pages(Rect { ..layout.whole(), width: 0 }) == []
+}
