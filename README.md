@@ -1,5 +1,5 @@
 # miptile
-A Stet package that lays out a texture's layers and mip levels (its shrinking copies) in memory tiles. It chooses the tile shape, packs the tiny levels into a shared tail, converts pixels to offsets and back, copies rectangles, and lists the pages that they touch. The memory is yours: any `[u8]` that begins on a page boundary.
+A Stet package that lays out a texture's layers and mip levels (its shrinking copies) in memory tiles. It chooses the tile shape, packs the tiny levels into a shared tail, converts pixels to offsets and back, copies rectangles, and lists the pages that they touch. The memory is yours, and can be any `[u8]`. Pages are counted from its first byte, so they're only the machine's own pages if it begins on a page boundary, which a `List` like the one below needn't.
 
 Add it with `stet add PATH/TO/THIS/FOLDER gfx/miptile`, and then:
 
@@ -93,7 +93,7 @@ The claims are at the top of each public function and in laws.stet, and their te
 
 The proofs stop at these:
 - They start from values that fit their types. A width of 0, or a tile's side that isn't a power of two, is caught by a check in your own code as you build the value, which panics if it gets as far as running.
-- They assume that memory doesn't run out. `pages` needs 8 bytes for each page that it lists, however large the rectangle is.
+- They assume that memory doesn't run out. `pages` needs 8 bytes for each page that it lists, and time for each tile that the rectangle crosses, so limit the size of a texture that comes from outside.
 - They count pages from the start of your memory. Nothing checks that it begins on a page boundary, or that it was written with the same layout.
 - They say what a call's buffers hold afterward, and nothing about its speed or how long its runs are.
 
