@@ -22,9 +22,6 @@ pub fn Layout.offset_of(self, pixel: Pixel) -> Size? {
 
   proof address_is_in_layer(self, pixel)
   block = @texture.block
-  spec exact = tiled_index(level, pixel.x / block.width, pixel.y / block.height)
-  proof index_is_in_layer(level, @texture, pixel.x / block.width, pixel.y / block.height)
-  prove 0 <= exact <= exact * block.bytes <= 1 << 56
   index = level.index_of(pixel.x / block.width, pixel.y / block.height)
   level.start + pixel.layer * level.layer_bytes + index * block.bytes
 }
@@ -58,9 +55,6 @@ pub fn Layout.locate(self, offset: Int) -> Location? {
   if column >= level.columns or row >= level.rows { return none }
 
   layer = in_level / level.layer_bytes
-  proof quotient_bound(in_level, level.layer_bytes, @texture.layers)
-  proof index_splits(column, 0, block.width)
-  proof index_splits(row, 0, block.height)
   pixel = Pixel { x: column * block.width, y: row * block.height, layer, level: number }
   Location { pixel, byte: in_layer % block.bytes }
 }

@@ -85,7 +85,6 @@ proof fn rest_comes_later(area: Area, rows: Span, columns: Span, x: Int, y: Int)
   level = area.level
   (column, row) = (area.left + x / bytes, area.top + y)
   byte_is_in_columns(x, bytes, columns.end - area.left, area.right - area.left)
-  prove not level.has_plain_rows()
 
   // The byte is in a later row of tiles, or else in a later tile of this row.
   if row >= rows.end {

@@ -74,6 +74,7 @@ inline fn add_patch_pages(edit pages: List<Size>, patch: Patch, page_bytes: Powe
     }
   } else {
     for row in 0..patch.rows {
+      // No listed page comes after the last row's, so the next row's keep the list rising.
       invariant row == 0
         or ends_by(pages, (patch.row_start(row - 1) + patch.row_bytes - 1) / page_bytes)
       invariant every page: Size {
@@ -108,6 +109,7 @@ fn add_pages(edit pages: List<Size>, first: Size, last: Size) {
   // few.
   var page = first
   while page < last {
+    // The pages from `first` to `page` have been added, and no others.
     invariant every other: Size {
       pages.has(other) == ((old pages).has(other) or first <= other <= page)
     }
