@@ -1,20 +1,24 @@
 # Notes
 
 ## Open questions about the spec
-- **Is the tile shape chosen for each level, or once?** Once for the whole texture, since the spec speaks of "the" shape with the smallest total size.
-- **Who shares the tail?** All the tiny levels of all the layers, so a texture has at most one.
-- **What are the device's rules?** The spec gives none, so the caller passes them as a `Device`, and `headset` is an invented one.
-- **What if a rectangle cuts through a pixel block?** It's refused. Writing the whole block would change pixels outside the rectangle. `read`, `pages` and `picture_bytes` refuse it too, so that all four calls take the same rectangles, though they could safely round it out to whole blocks.
-- **Should an empty rectangle always be accepted?** It's checked like any other: it has to be inside its level and on the block grid, and a copy still needs the whole memory and a stride as long as its row. Skipping those checks would spare a caller that clips rectangles, but hide a wrong buffer until a later call.
-- **Should `pages` have a limit?** It has none, so a whole texture of 4 TB gives a list of 8 GB. It could return ranges of pages instead, or refuse a list over a size that the caller gives.
+None.
 
 ## Rules that must always hold
 1. No two pixel blocks share a byte, even at odd sizes, and every block lies inside the texture's memory.
 2. A pixel's offset leads back to that pixel's block, and padding leads to no block.
 3. Updating a rectangle stores all of it and changes nothing outside it. An update that's refused changes nothing at all.
-4. The pages listed for a rectangle are exactly those that it touches.
+4. The pages listed for a rectangle are exactly those that it touches. So those of a direct copy's destination include every page that the copy changes.
 5. The tile shape is one that the device permits, and no permitted shape would take less memory.
+6. After a direct copy, every block of the destination holds what the matching block of the source held before it, even where they overlap.
+7. A direct copy changes no byte outside the destination rectangle, padding included, and a refused copy changes nothing.
 
 ## Other rules
-- An empty rectangle that's accepted copies nothing and touches no page.
+- The tile shape is chosen once for the whole texture, and not for each level.
+- Every call refuses a rectangle that cuts a block, even one that could safely round it out to whole blocks.
+- An empty rectangle is checked like any other: it has to be inside its level and on the block grid, and a copy still needs the whole memory and a stride as long as its row. If it's accepted, it copies nothing and touches no page.
+- A list of pages has no limit, so a whole texture of 4 TB gives a list of 8 GB.
 - Memory and pictures may be longer than they need to be. The extra bytes are left alone.
+- A direct copy goes between any layers and levels, of one texture or of two whose blocks have the same width, height and bytes. Nothing is scaled, clipped or converted.
+- A direct copy's two rectangles are each checked in their own level. So a block that a level's edge cuts short can only go where the destination's edge cuts it equally short, and all its bytes are copied.
+- A direct copy's error is the first of these that applies: the blocks differ, the source is outside or cuts a block, the destination is outside or cuts a block, the source's memory is short, the destination's memory is short. Within one texture there's just one memory to be short.
+- A direct copy goes in long runs, and needs no spare memory that grows with the rectangle.
