@@ -1,14 +1,14 @@
 // Lays out a texture's layers and mip levels in memory tiles.
 //
 // `Layout(texture, device)` chooses a tile shape and places every level. Its methods then convert
-// between pixels and offsets, copy rectangles in and out of memory that you own, and list the pages
-// that a rectangle touches.
+// between pixels and offsets, copy rectangles in, out of and between memories that you own, and
+// list the pages that a rectangle touches.
 
 pub module
 
 must not panic
 
-part texture, device, layout, address, rect, copying, pages
+part texture, device, layout, address, rect, copying, direct_copy, pages
 
 // These are only for proofs.
 part rules, rect_rules, laws, lemmas, rect_lemmas, patch_lemmas, copy_lemmas, page_lemmas

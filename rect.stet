@@ -5,6 +5,11 @@ part of miptile
 // This is in the pixels of that level. Each edge has to be between blocks, or at the level's edge.
 pub data Rect { x: Int, y: Int, width: Int, height: Int, layer: Int = 0, level: Int = 0 }
 
+// Returns the rectangle of the same width and height whose top left corner is at a pixel.
+pub fn Rect.moved_to(self, corner: Pixel) -> Rect {
+  Rect { ..self, x: corner.x, y: corner.y, layer: corner.layer, level: corner.level }
+}
+
 pub type RectError = outside | splits_block
 
 RectError is Shown {

@@ -44,6 +44,9 @@ fn main() {
   var picture = List.filled(layout.picture_bytes(rect), u8(1))
   layout.write(edit memory, rect, picture)
   layout.read(memory, rect, edit picture, unknown)
+  corner = Pixel { x: unknown, y: -unknown, layer: unknown, level: unknown }
+  layout.copy_to(memory, rect, layout, edit picture, corner)
+  print_pages(layout, memory, rect.moved_to(corner))
   print_pages(layout, memory, rect)
   if layout.locate(unknown) is some(found) {
     Console.print("{first_byte(layout, memory, found.pixel) is none}")

@@ -82,3 +82,30 @@ fn corners(width: Int, height: Int, block: Block, tile: TileShape?) -> List<(Int
 fn pad(edit owners: List<Owner?>, step: Int) {
   while owners.size % step != 0 { owners.push(none) }
 }
+
+// What a direct copy leaves in the destination's memory. Each byte that the destination rectangle
+// owns comes from the source's byte that's as far from its own rectangle's corner.
+pub fn Model.copied(
+  self,
+  memory: [u8],
+  rect: Rect,
+  to: Model,
+  to_memory: [u8],
+  to_rect: Rect,
+) -> List<u8> {
+  var picture = Map<(Int, Int, Int), u8>()
+  for offset, owner in @owners {
+    if owner is some(held) and held.is_in(rect) { picture[held.place_in(rect)] = memory[offset] }
+  }
+
+  var after = copy to_memory
+  for offset, owner in to.owners {
+    if owner is some(held) and held.is_in(to_rect) {
+      after[offset] = picture.get(held.place_in(to_rect)) else panic("the source has that block")
+    }
+  }
+
+  after
+}
+
+fn Owner.place_in(self, rect: Rect) -> (Int, Int, Int) { (@x - rect.x, @y - rect.y, @byte) }

@@ -11,6 +11,10 @@ pub data Sample { texture: Texture, device: Device }
 // lie across either.
 pub fn sample(edit rng: random.Rng) -> Sample {
   block = Block { width: 1 + rng.below(3), height: 1 + rng.below(3), bytes: 1 + rng.below(5) }
+  sample_with(edit rng, block)
+}
+
+pub fn sample_with(edit rng: random.Rng, block: Block) -> Sample {
   var texture = Texture {
     width: 1 + rng.below(40),
     height: 1 + rng.below(24),
@@ -53,6 +57,28 @@ fn span(edit rng: random.Rng, side: Int, block_side: Int) -> (Int, Int) {
   a = min(rng.below(side + 1).round_up(block_side), side)
   b = rng.below(side + 1).round_down(block_side)
   (min(a, b), (a - b).abs())
+}
+
+// Two such rectangles of one width and height, for a copy from one texture to another.
+pub fn sample_rects(edit rng: random.Rng, from: Texture, to: Texture) -> (Rect, Rect) {
+  loop {
+    rect = sample_rect(edit rng, from)
+    sizes = level_sizes(to)
+    level = if rng.below(2) == 0 { min(rect.level, sizes.size - 1) } else { rng.below(sizes.size) }
+    x = start_for(edit rng, rect.width, sizes[level].0, to.block.width) else continue
+    y = start_for(edit rng, rect.height, sizes[level].1, to.block.height) else continue
+    return (rect, Rect { ..rect, x, y, layer: rng.below(to.layers), level })
+  }
+}
+
+// Any place where a span of this length has each end between blocks or at the level's edge.
+fn start_for(edit rng: random.Rng, length: Int, side: Int, block_side: Int) -> Int? {
+  var starts = List<Int>()
+  for start in 0..=side - length {
+    if [start, start + length].all(at => at % block_side == 0 or at == side) { starts.push(start) }
+  }
+
+  try rng.choice(starts)
 }
 
 pub fn noise(edit rng: random.Rng, size: Size) -> List<u8> {

@@ -1,0 +1,74 @@
+// Copies rectangles straight from one tiled place to another.
+//
+// The two rectangles are cut up alike, wherever either crosses a tile, and copied a patch at a
+// time. Everything is checked first, so a call that fails changes nothing.
+
+part of miptile
+
+// A refusal gives the first of these that applies.
+pub type CopyError =
+  | blocks_differ
+  | source(RectError)
+  | destination(RectError)
+  | short_source_memory
+  | short_destination_memory
+
+CopyError is Shown {
+  fn text(self) -> Text {
+    match self {
+      :blocks_differ => "the two textures' blocks differ in width, height or bytes"
+      :source(error) => "in the source, {error}"
+      :destination(error) => "in the destination, {error}"
+      :short_source_memory => "the source's memory is smaller than its layout's size"
+      :short_destination_memory => "the destination's memory is smaller than its layout's size"
+    }
+  }
+}
+
+// Copies a rectangle to another texture, where its top left corner goes to `corner`.
+pub fn Layout.copy_to(
+  self,
+  memory: [u8],
+  rect: Rect,
+  to_layout: Layout,
+  edit to_memory: [u8],
+  corner: Pixel,
+) fails CopyError {
+  if @texture.block != to_layout.texture.block { fail :blocks_differ }
+  from = @area_of(rect) catch error { fail :source(error) }
+  to = to_layout.area_of(rect.moved_to(corner)) catch error { fail :destination(error) }
+  if memory.size < @size { fail :short_source_memory }
+  if to_memory.size < to_layout.size { fail :short_destination_memory }
+
+  for rows in PairedCuts(from.row_spans(), to.row_spans()) {
+    for columns in PairedCuts(from.column_spans(), to.column_spans()) {
+      source = from.patch(rows.from, columns.from)
+      target = to.patch(rows.to, columns.to)
+      in_source = memory[source.offset..]
+      copy_rows(edit to_memory[target.offset..], target.stride, in_source, source.stride, target)
+    }
+  }
+}
+
+// The same rows, or the same columns, of a copy's source and its destination.
+type PairedSpans { from: Span, to: Span }
+
+// The spans that two ranges of one length are cut into, wherever either of them has a cut.
+type PairedCuts { from: Cuts, to: Cuts }
+
+inline fn PairedCuts.new(from: Cuts, to: Cuts) -> PairedCuts { PairedCuts { from, to } }
+
+PairedCuts is Iterator {
+  inline fn next(edit self) -> PairedSpans? {
+    if @from.at >= @from.end { return none }
+    length = min(@from.first_length(), @to.first_length())
+    PairedSpans { from: @from.take_first(length), to: @to.take_first(length) }
+  }
+}
+
+inline fn Cuts.first_length(self) -> Size { min(@step - (@at & (@step - 1)), @end - @at) }
+
+inline fn Cuts.take_first(edit self, length: Size) -> Span {
+  @at += length
+  Span { start: @at - length, end: @at }
+}
