@@ -5,13 +5,15 @@
 
 part of miptile
 
-// A refusal gives the first of these that applies.
+// A refusal gives the first of these that applies. A copy within one texture has just one memory,
+// so it gives `short_memory` in place of the two before that.
 pub type CopyError =
   | blocks_differ
   | source(RectError)
   | destination(RectError)
   | short_source_memory
   | short_destination_memory
+  | short_memory
 
 CopyError is Shown {
   fn text(self) -> Text {
@@ -21,6 +23,7 @@ CopyError is Shown {
       :destination(error) => "in the destination, {error}"
       :short_source_memory => "the source's memory is smaller than its layout's size"
       :short_destination_memory => "the destination's memory is smaller than its layout's size"
+      :short_memory => "the memory is smaller than the layout's size"
     }
   }
 }
@@ -50,25 +53,68 @@ pub fn Layout.copy_to(
   }
 }
 
+// Copies a rectangle to another place in the same texture, where its top left corner goes to
+// `corner`. If the two overlap, it's as if the whole source were read before anything is written.
+pub fn Layout.copy_within(self, edit memory: [u8], rect: Rect, corner: Pixel) fails CopyError {
+  from = @area_of(rect) catch error { fail :source(error) }
+  to = @area_of(rect.moved_to(corner)) catch error { fail :destination(error) }
+  if memory.size < @size { fail :short_memory }
+
+  // Each walk begins on the side that the pixels move toward, so it only overwrites what it has
+  // read already.
+  for rows in PairedCuts(from.row_spans(), to.row_spans(), to.top > from.top) {
+    for columns in PairedCuts(from.column_spans(), to.column_spans(), to.left > from.left) {
+      move_rows(edit memory, to.patch(rows.to, columns.to), from.patch(rows.from, columns.from))
+    }
+  }
+}
+
+// Copies one patch's rows to another's, which may overlap them.
+simd fn move_rows(edit memory: [u8], to: Patch, from: Patch) {
+  size = to.row_bytes
+  if to.stride == size and from.stride == size {
+    memory.copy_items(from.offset, to.offset, to.rows * size)
+    return
+  }
+
+  for done in 0..to.rows {
+    row = if to.offset > from.offset { to.rows - 1 - done } else { done }
+    memory.copy_items(from.offset + row * from.stride, to.offset + row * to.stride, size)
+  }
+}
+
 // The same rows, or the same columns, of a copy's source and its destination.
 type PairedSpans { from: Span, to: Span }
 
 // The spans that two ranges of one length are cut into, wherever either of them has a cut.
-type PairedCuts { from: Cuts, to: Cuts }
+type PairedCuts { from: Cuts, to: Cuts, is_backward: Bool }
 
-inline fn PairedCuts.new(from: Cuts, to: Cuts) -> PairedCuts { PairedCuts { from, to } }
+inline fn PairedCuts.new(from: Cuts, to: Cuts, is_backward: Bool = false) -> PairedCuts {
+  PairedCuts { from, to, is_backward }
+}
 
 PairedCuts is Iterator {
   inline fn next(edit self) -> PairedSpans? {
     if @from.at >= @from.end { return none }
-    length = min(@from.first_length(), @to.first_length())
-    PairedSpans { from: @from.take_first(length), to: @to.take_first(length) }
+    if @is_backward {
+      length = min(@from.last_length(), @to.last_length())
+      PairedSpans { from: @from.take_last(length), to: @to.take_last(length) }
+    } else {
+      length = min(@from.first_length(), @to.first_length())
+      PairedSpans { from: @from.take_first(length), to: @to.take_first(length) }
+    }
   }
 }
 
 inline fn Cuts.first_length(self) -> Size { min(@step - (@at & (@step - 1)), @end - @at) }
+inline fn Cuts.last_length(self) -> Size { min(((@end - 1) & (@step - 1)) + 1, @end - @at) }
 
 inline fn Cuts.take_first(edit self, length: Size) -> Span {
   @at += length
   Span { start: @at - length, end: @at }
+}
+
+inline fn Cuts.take_last(edit self, length: Size) -> Span {
+  @end -= length
+  Span { start: @end, end: @end + length }
 }

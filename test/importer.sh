@@ -46,6 +46,7 @@ fn main() {
   layout.read(memory, rect, edit picture, unknown)
   corner = Pixel { x: unknown, y: -unknown, layer: unknown, level: unknown }
   layout.copy_to(memory, rect, layout, edit picture, corner)
+  layout.copy_within(edit memory, rect, corner)
   print_pages(layout, memory, rect.moved_to(corner))
   print_pages(layout, memory, rect)
   if layout.locate(unknown) is some(found) {

@@ -137,3 +137,172 @@ test "a refusal's text says which side is at fault" {
   expect "{CopyError.destination(:splits_block)}"
     == "in the destination, an edge of the rectangle cuts through a pixel block"
 }
+
+test "a copy within a texture matches the plain version" (seed: u64) {
+  var rng = random.new(seed)
+  Sample { texture, device } = sample(edit rng)
+  layout = Layout(texture, device)
+  model = model_of(texture, device) else panic("a sample has a permitted shape")
+  before = noise(edit rng, layout.size + rng.below(3))
+  for _ in 0..6 {
+    (rect, to_rect) = sample_rects(edit rng, texture, texture)
+    var memory = copy before
+    layout.copy_within(edit memory, rect, corner_of(to_rect))
+    expect memory == model.copied(before, rect, model, before, to_rect)
+    expect_changes_are_listed(layout, rect.moved_to(corner_of(to_rect)), before, memory)
+  }
+}
+
+// The last two shapes make plain rows.
+test "rectangles may overlap in any direction and by any amount, or be the same" {
+  (width, height) = each((4, 4), (2, 8), (16, 2), (4, 1))
+  shape = TileShape { width, height }
+  device = Device {
+    ..headset,
+    page_bytes: 1,
+    tile_shapes: [shape],
+    min_tile_bytes: 0,
+    tiny_level_bytes: 0,
+  }
+
+  texture = Texture { width: 16, height: 16, block: Block { bytes: 2 }, levels: 1 }
+  layout = Layout(texture, device)
+  model = model_of(texture, device) else panic("the shape is permitted")
+  var rng = random.new(1)
+  before = noise(edit rng, layout.size)
+  for rect in [
+    Rect { x: 5, y: 5, width: 6, height: 6 },
+    Rect { x: 0, y: 4, width: 16, height: 9 },
+  ] {
+    for y in 0..=16 - rect.height {
+      for x in 0..=16 - rect.width {
+        var memory = copy before
+        layout.copy_within(edit memory, rect, Pixel { x, y })
+        expect memory == model.copied(before, rect, model, before, Rect { ..rect, x, y })
+      }
+    }
+  }
+}
+
+test "a cursor is mirrored to the other eye, in the pages that are listed for it" {
+  texture = Texture { width: 1832, height: 1920, block: Block { bytes: 4 }, layers: 2 }
+  layout = Layout(texture, headset)
+  cursor = Rect { x: 500, y: 300, width: 24, height: 24 }
+  var before = List.filled(layout.size, u8(0))
+  layout.write(edit before, cursor, List.filled(2304, u8(255)))
+
+  corner = Pixel { x: 500, y: 300, layer: 1 }
+  var memory = copy before, changed_pages = List<Size>(), changed_bytes = 0
+  layout.copy_within(edit memory, cursor, corner)
+  for page, bytes in memory.chunks(4096) {
+    was = before[page * 4096..][..4096]
+    if bytes == was { continue }
+    changed_pages.push(page)
+    for at, byte in bytes {
+      if byte != was[at] { changed_bytes += 1 }
+    }
+  }
+
+  expect changed_bytes == 2304 and changed_pages == [3941, 3942, 4056, 4057]
+  expect layout.pages(cursor.moved_to(corner)) == changed_pages
+}
+
+fn a_after_copy(rect: Rect, corner: Pixel) -> List<u8> {
+  var memory = memory_a()
+  texture_a().copy_within(edit memory, rect, corner)
+  memory
+}
+
+fn pixels_in_a(memory: [u8], places: [(Int, Int)]) -> List<u8> {
+  places.map(((x, y)) => pixel_at(texture_a(), memory, x, y))
+}
+
+test "a picture scrolls down and to the right" {
+  memory = a_after_copy(Rect { x: 0, y: 0, width: 190, height: 195 }, Pixel { x: 10, y: 5 })
+  expect pixels_in_a(memory, [(10, 5), (20, 10), (199, 199), (9, 5)]) == [0, 25, 18, 24]
+}
+
+test "a picture scrolls down and to the left" {
+  memory = a_after_copy(Rect { x: 10, y: 0, width: 190, height: 195 }, Pixel { x: 0, y: 5 })
+  expect pixels_in_a(memory, [(0, 5), (127, 32), (189, 199), (190, 199)]) == [10, 218, 28, 34]
+}
+
+test "a picture scrolls up and to the right" {
+  memory = a_after_copy(Rect { x: 0, y: 5, width: 199, height: 195 }, Pixel { x: 1, y: 0 })
+  expect pixels_in_a(memory, [(1, 0), (128, 31), (199, 194), (199, 195)]) == [15, 235, 42, 31]
+}
+
+test "a copy goes from tiles to the tail, and leaves its padding alone" {
+  expect texture_a().levels[3].is_in_tail
+  rect = Rect { x: 120, y: 30, width: 25, height: 25 }
+  memory = a_after_copy(rect, Pixel { ..origin, level: 3 })
+  expect memory[81_920] == 210 and memory[82_544] == 55
+  expect memory[82_545..82_560].all(byte => byte == 0)
+}
+
+fn memory_c() -> List<u8> { List.filled_by(texture_c().size, at => u8(at % 251)) }
+
+// Returns C's memory with the blocks at some offsets copied to others.
+fn c_with_blocks(copies: [(Int, Int)]) -> List<u8> {
+  var memory = memory_c()
+  for (from, to) in copies { memory[to..][..8].copy_from(memory_c()[from..][..8]) }
+  memory
+}
+
+test "a block that an edge cuts short is copied whole, to where an edge cuts it equally short" {
+  var memory = memory_c()
+  rect = Rect { x: 16, y: 16, width: 6, height: 6 }
+  texture_c().copy_within(edit memory, rect, Pixel { x: 16, y: 16, layer: 1 })
+  expect memory == c_with_blocks([(224, 544), (232, 552), (272, 592), (280, 600)])
+
+  memory = memory_c()
+  corner_block = Rect { x: 20, y: 20, width: 2, height: 2 }
+  texture_c().copy_within(edit memory, corner_block, Pixel { ..origin, level: 3 })
+  expect memory == c_with_blocks([(280, 1024)])
+}
+
+// Copies within C, whose memory is this many bytes short, and expects nothing to change.
+fn refusal_within(rect: Rect, corner: Pixel, short: Size = 0) -> CopyError? {
+  var memory = memory_c()
+  texture_c().copy_within(edit memory[short..], rect, corner) catch CopyError(error) {
+    expect memory == memory_c()
+    return error
+  }
+
+  expect memory == memory_c()
+  none
+}
+
+test "a block that an edge cuts short can't go anywhere else" {
+  rect = Rect { x: 16, y: 16, width: 6, height: 6 }
+  expect refusal_within(rect, Pixel { ..origin, layer: 1 }) == :destination(:splits_block)
+  expect refusal_within(rect, Pixel { x: 20, y: 20, layer: 1 }) == :destination(:outside)
+  expect refusal_within(rect, Pixel { x: 20, y: 20 }) == :destination(:outside)
+}
+
+test "a copy within a texture blames the source, then the destination, and then the memory" {
+  no_layer = Pixel { ..origin, layer: 2 }
+  expect refusal_within(Rect { ..one_block, x: 2 }, no_layer, each(0, 1)) == :source(:splits_block)
+  expect refusal_within(one_block, no_layer, 1) == :destination(:outside)
+  expect refusal_within(one_block, Pixel { x: 4, y: 4 }, 1) == :short_memory
+}
+
+test "an empty rectangle is checked like any other, and copies nothing" {
+  empty = Rect { x: 8, y: 8, width: 0, height: 4 }
+  expect refusal_within(empty, Pixel { x: 22, y: 0 }) is none
+  expect refusal_within(empty, Pixel { x: 24, y: 0 }) == :destination(:outside)
+  expect refusal_within(empty, Pixel { x: 22, y: 0 }, 1) == :short_memory
+}
+
+test "a corner that's far outside is refused" {
+  far = each(Int.max_value(), Int.min_value(), -4)
+  corner = each(
+    Pixel { ..origin, x: far },
+    Pixel { ..origin, y: far },
+    Pixel { ..origin, layer: far },
+    Pixel { ..origin, level: far },
+  )
+
+  expect refusal_within(one_block, corner) == :destination(:outside)
+  expect refusal_within(one_block.moved_to(corner), origin) == :source(:outside)
+}
