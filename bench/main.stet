@@ -28,6 +28,52 @@ fn time_copies(name: Str, texture: Texture) {
 
   Console.print("{name}: {size} bytes an eye, tiles of {layout.tile.width} x {layout.tile.height}")
   Console.print(report.text())
+  time_direct_copies(texture)
+}
+
+// Reading an eye out and writing it back is what a direct copy has to beat.
+fn time_direct_copies(texture: Texture) {
+  layout = Layout(texture, headset)
+  block = texture.block
+  eye = layout.whole()
+  var memory = List.filled(layout.size, u8(1)), other = List.filled(layout.size, u8(2))
+  var picture = List.filled(layout.picture_bytes(eye), u8(3))
+
+  origin = Pixel { x: 0, y: 0 }
+  other_eye = Pixel { ..origin, layer: 1 }
+  right = Pixel { ..origin, x: block.width }
+  below = Pixel { ..origin, y: block.height }
+  narrower = Rect { ..eye, width: eye.width - block.width }
+  shorter = Rect { ..eye, height: eye.height - block.height }
+  moves = [
+    ("an eye to the other", eye, other_eye),
+    ("scroll right", narrower, right),
+    ("scroll left", narrower.moved_to(right), origin),
+    ("scroll down", shorter, below),
+    ("scroll up", shorter.moved_to(below), origin),
+  ]
+
+  eyes = timing.inputs([eye])
+  report = timing.run((edit bench) => {
+    bench.time("read and write back", eyes, rect => {
+      layout.read(memory, rect, edit picture)
+      layout.write(edit memory, rect.moved_to(other_eye), picture)
+    })
+
+    bench.time("an eye to another texture", eyes, rect => {
+      layout.copy_to(memory, rect, layout, edit other, other_eye)
+    })
+
+    for (name, source, corner) in moves {
+      bench.time(
+        name,
+        timing.inputs([source]),
+        rect => layout.copy_within(edit memory, rect, corner),
+      )
+    }
+  })
+
+  Console.print(report.text())
 }
 
 fn time_addresses(texture: Texture) {
