@@ -1,6 +1,6 @@
 // Runs every call on textures of real size, in the built package.
 
-import miptile { Block, Layout, Location, Pixel, Rect, Texture, headset }
+import miptile { Block, Device, Layout, Location, Pixel, Rect, Texture, TileShape, headset }
 
 fn verify(holds: Bool, what: Str) {
   if not holds { panic("wrong: {what}") }
@@ -66,6 +66,52 @@ fn check_update(layout: Layout, edit memory: [u8]) {
   verify(layout.pages(rect) == changed, "the pages")
 }
 
+// Returns what a direct copy has to leave in `to_memory`, by way of a picture.
+fn read_and_written(
+  layout: Layout,
+  memory: [u8],
+  rect: Rect,
+  to_layout: Layout,
+  to_memory: [u8],
+  corner: Pixel,
+) -> List<u8> {
+  var picture = List.filled(layout.picture_bytes(rect), u8(0)), after = copy to_memory
+  layout.read(memory, rect, edit picture)
+  to_layout.write(edit after, rect.moved_to(corner), picture)
+  after
+}
+
+// Scrolls nearly all of the first eye each way, and copies it to the other and to another texture.
+fn check_direct_copies(layout: Layout, edit memory: [u8]) {
+  block = layout.texture.block
+  rect = Rect {
+    x: block.width,
+    y: block.height,
+    width: (layout.texture.width / block.width - 2) * block.width,
+    height: (layout.texture.height / block.height - 2) * block.height,
+  }
+
+  for (column, row, layer) in [(0, 1, 0), (2, 1, 0), (1, 0, 0), (1, 2, 0), (0, 2, 0), (1, 1, 1)] {
+    corner = Pixel { x: column * block.width, y: row * block.height, layer }
+    expected = read_and_written(layout, memory, rect, layout, memory, corner)
+    layout.copy_within(edit memory, rect, corner)
+    verify(memory == expected, "a copy within the texture")
+  }
+
+  device = Device {
+    ..headset,
+    tile_shapes: [TileShape { width: 128, height: 8 }],
+    min_tile_bytes: 0,
+  }
+
+  other = Layout(Texture { ..layout.texture, layers: 1 }, device)
+  var other_memory = List.filled(other.size, u8(0))
+  origin = Pixel { x: 0, y: 0 }
+  expected = read_and_written(layout, memory, rect, other, other_memory, origin)
+  layout.copy_to(memory, rect, other, edit other_memory, origin)
+  verify(other_memory == expected, "a copy to another texture")
+}
+
 fn main() {
   blocks = [
     Block { bytes: 1 },
@@ -82,5 +128,6 @@ fn main() {
     memory.fill(0)
     fill_and_read_back(layout, edit memory)
     check_addresses(layout, memory)
+    check_direct_copies(layout, edit memory)
   }
 }

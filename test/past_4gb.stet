@@ -38,11 +38,32 @@ fn check_copy(layout: Layout, rect: Rect, stride: Size) {
   verify(layout.pages(rect) == pages.sorted(), "the pages")
 }
 
+// Copies a rectangle in from a small texture, scrolls it by a pixel, and copies it out again.
+fn check_direct_copies(layout: Layout, rect: Rect) {
+  texture = Texture { width: rect.width, height: rect.height, block: layout.texture.block }
+  small = Layout(texture, headset)
+  picture = List.filled_by(small.picture_bytes(small.whole()), at => u8(1 + at % 251))
+  var source = List.filled(small.size, u8(0)), copied_back = List.filled(small.size, u8(0))
+  small.write(edit source, small.whole(), picture)
+
+  var memory = List.filled(layout.size, u8(0)), read_back = List.filled(picture.size, u8(0))
+  corner = Pixel { x: rect.x, y: rect.y, layer: rect.layer, level: rect.level }
+  scrolled = Pixel { ..corner, x: rect.x + 1, y: rect.y + 1 }
+  small.copy_to(source, small.whole(), layout, edit memory, corner)
+  layout.copy_within(edit memory, rect, scrolled)
+  layout.read(memory, rect.moved_to(scrolled), edit read_back)
+  verify(read_back == picture, "a rectangle that was copied in and scrolled")
+  layout.copy_to(memory, rect.moved_to(scrolled), small, edit copied_back, Pixel { x: 0, y: 0 })
+  verify(copied_back == source, "a rectangle that was copied out")
+}
+
 // The rectangle crosses tiles in both directions.
 fn check_past_4gb(layout: Layout, x: Int, y: Int, layer: Int, level: Int) {
   first = layout.offset_of(Pixel { x, y, layer, level }) else panic("no offset")
   verify(first >= four_gb, "where the rectangle begins")
-  check_copy(layout, Rect { x, y, width: 70, height: 70, layer, level }, 280)
+  rect = Rect { x, y, width: 70, height: 70, layer, level }
+  check_copy(layout, rect, 280)
+  check_direct_copies(layout, rect)
 }
 
 fn main() {
