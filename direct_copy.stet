@@ -37,20 +37,89 @@ pub fn Layout.copy_to(
   edit to_memory: [u8],
   corner: Pixel,
 ) fails CopyError {
+  spec to_rect = destination_of(rect, corner)
+  spec refusal = @refusal_to(memory.size, rect, to_layout, to_memory.size, to_rect)
+
+  claim if fails error { refusal == error } else { refusal is none }
+  claim if fails { to_memory == old to_memory }
+  claim if succeeds {
+    @has_same_blocks(memory, rect, to_layout, to_memory, to_rect)
+  }
+
+  claim every offset in 0..to_memory.size {
+    to_layout.touches(to_rect, offset) or to_memory[offset] == (old to_memory)[offset]
+  }
+
+  claim never panics
+  claim terminates
+  claim never allocates
+
   if @texture.block != to_layout.texture.block { fail :blocks_differ }
   from = @area_of(rect) catch error { fail :source(error) }
   to = to_layout.area_of(rect.moved_to(corner)) catch error { fail :destination(error) }
   if memory.size < @size { fail :short_source_memory }
   if to_memory.size < to_layout.size { fail :short_destination_memory }
 
-  for rows in PairedCuts(from.row_spans(), to.row_spans()) {
-    for columns in PairedCuts(from.column_spans(), to.column_spans()) {
+  spec heading = Heading { is_up: false, is_left: false }
+  proof areas_are_alike(self, rect, from, to_layout, to_rect, to)
+  var row_cuts = PairedCuts(from.row_spans(), to.row_spans())
+  while row_cuts.next() is some(rows) {
+    invariant row_cuts.is_rest_of(from.row_spans(), to.row_spans(), false)
+    invariant to.has_received(
+      to.at_row(heading, row_cuts.edge()),
+      to_memory,
+      old to_memory,
+      from,
+      memory,
+    )
+
+    decreases row_cuts.to.end - row_cuts.to.at
+
+    var column_cuts = PairedCuts(from.column_spans(), to.column_spans())
+    while column_cuts.next() is some(columns) {
+      invariant column_cuts.is_rest_of(from.column_spans(), to.column_spans(), false)
+      invariant to.has_received(
+        to.at_column(heading, rows.to, column_cuts.edge()),
+        to_memory,
+        old to_memory,
+        from,
+        memory,
+      )
+
+      decreases column_cuts.to.end - column_cuts.to.at
+
       source = from.patch(rows.from, columns.from)
       target = to.patch(rows.to, columns.to)
       in_source = memory[source.offset..]
+      spec before = to_memory
       copy_rows(edit to_memory[target.offset..], target.stride, in_source, source.stride, target)
+      proof rows_are_received(target, to_memory, before, source, memory)
+      proof patch_is_received(
+        to,
+        target,
+        heading,
+        to_memory,
+        before,
+        old to_memory,
+        from,
+        source,
+        memory,
+      )
     }
   }
+
+  proof rect_is_received(
+    self,
+    rect,
+    from,
+    memory,
+    to_layout,
+    to_rect,
+    to,
+    to.at_row(heading, to.bottom),
+    to_memory,
+    old to_memory,
+  )
 }
 
 // Copies a rectangle to another place in the same texture, where its top left corner goes to
@@ -88,13 +157,24 @@ type PairedSpans { from: Span, to: Span }
 
 // The spans that two ranges of one length are cut into, wherever either of them has a cut.
 type PairedCuts { from: Cuts, to: Cuts, is_backward: Bool }
+  claim @from.end - @from.at == @to.end - @to.at
 
 inline fn PairedCuts.new(from: Cuts, to: Cuts, is_backward: Bool = false) -> PairedCuts {
+  proved require from.end - from.at == to.end - to.at
+
   PairedCuts { from, to, is_backward }
 }
 
 PairedCuts is Iterator {
   inline fn next(edit self) -> PairedSpans? {
+    claim @is_backward == old @is_backward
+    claim if result is some(spans) {
+      @from.follows(old @from, spans.from, @is_backward)
+        and @to.follows(old @to, spans.to, @is_backward)
+    } else {
+      @from == old @from and @to == old @to and @to.at >= @to.end
+    }
+
     if @from.at >= @from.end { return none }
     if @is_backward {
       length = min(@from.last_length(), @to.last_length())
@@ -106,15 +186,30 @@ PairedCuts is Iterator {
   }
 }
 
-inline fn Cuts.first_length(self) -> Size { min(@step - (@at & (@step - 1)), @end - @at) }
-inline fn Cuts.last_length(self) -> Size { min(((@end - 1) & (@step - 1)) + 1, @end - @at) }
+inline fn Cuts.first_length(self) -> Count {
+  proved require @at < @end
 
-inline fn Cuts.take_first(edit self, length: Size) -> Span {
+  min(@step - (@at & (@step - 1)), @end - @at)
+}
+
+inline fn Cuts.last_length(self) -> Count {
+  proved require @at < @end
+
+  min(((@end - 1) & (@step - 1)) + 1, @end - @at)
+}
+
+inline fn Cuts.take_first(edit self, length: Count) -> Span {
+  proved require length <= @end - @at and length <= @step - @at % @step
+  claim @follows(old self, result, false) and result.end - result.start == length
+
   @at += length
   Span { start: @at - length, end: @at }
 }
 
-inline fn Cuts.take_last(edit self, length: Size) -> Span {
+inline fn Cuts.take_last(edit self, length: Count) -> Span {
+  proved require length <= @end - @at and length <= (@end - 1) % @step + 1
+  claim @follows(old self, result, true) and result.end - result.start == length
+
   @end -= length
   Span { start: @end, end: @end + length }
 }

@@ -7,6 +7,8 @@ pub data Rect { x: Int, y: Int, width: Int, height: Int, layer: Int = 0, level: 
 
 // Returns the rectangle of the same width and height whose top left corner is at a pixel.
 pub fn Rect.moved_to(self, corner: Pixel) -> Rect {
+  claim result == destination_of(self, corner)
+
   Rect { ..self, x: corner.x, y: corner.y, layer: corner.layer, level: corner.level }
 }
 

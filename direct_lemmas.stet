@@ -1,0 +1,245 @@
+// The steps that show what a direct copy moves, and what it leaves alone.
+//
+// As in copy_lemmas.stet, the loops say what every byte of the destination's memory is, given how
+// much of the area is done. But here the walk may go either way along each side.
+
+part of miptile
+
+// Whether two areas have as many rows and columns, of blocks of one size.
+spec fn Area.is_like(self, other: Area) -> Bool {
+  @block_bytes == other.block_bytes
+    and @right - @left == other.right - other.left
+    and @bottom - @top == other.bottom - other.top
+}
+
+// Whether two patches are the same part of their own areas.
+spec fn Patch.is_like(self, other: Patch) -> Bool {
+  @bytes_from_left == other.bytes_from_left
+    and @rows_from_top == other.rows_from_top
+    and @row_bytes == other.row_bytes
+    and @rows == other.rows
+}
+
+// Whether a span is one that these cuts may give.
+spec fn Cuts.has(self, span: Span) -> Bool {
+  @at <= span.start and span.end <= @end and span.is_uncut(@step)
+}
+
+// Whether these are the cuts that are left once a span is taken from one end of `before`.
+spec fn Cuts.follows(self, before: Cuts, span: Span, is_backward: Bool) -> Bool {
+  before.has(span)
+    and @step == before.step
+    and if is_backward {
+      @at == before.at and @end == span.start and span.end == before.end
+    } else {
+      span.start == before.at and @at == span.end and @end == before.end
+    }
+}
+
+// Whether these cuts are what's left of a walk over `from` and `to`.
+spec fn PairedCuts.is_rest_of(self, from: Cuts, to: Cuts, is_backward: Bool) -> Bool {
+  @is_backward == is_backward
+    and @from.step == from.step
+    and @to.step == to.step
+    and @from.at - from.at == @to.at - to.at
+    and to.at <= @to.at <= @to.end <= to.end
+    and if is_backward { @to.at == to.at } else { @to.end == to.end }
+}
+
+// The destination's row or column that a walk has got to.
+spec fn PairedCuts.edge(self) -> Int {
+  if @is_backward { @to.end } else { @to.at }
+}
+
+// Which way a walk goes.
+spec data Heading { is_up: Bool, is_left: Bool }
+
+// How far a walk has got: all the rows that it met before those from `top` to `bottom`, and in
+// those, the bytes that it met before `edge`.
+spec data Progress { heading: Heading, top: Int, bottom: Int, edge: Int }
+
+spec fn Progress.has(self, x: Int, y: Int) -> Bool {
+  if y < @top { return not @heading.is_up }
+  if y >= @bottom { return @heading.is_up }
+  if @heading.is_left { x >= @edge } else { x < @edge }
+}
+
+spec fn Area.at_row(self, heading: Heading, row: Int) -> Progress {
+  Progress { heading, top: row - @top, bottom: row - @top, edge: 0 }
+}
+
+spec fn Area.at_column(self, heading: Heading, rows: Span, column: Int) -> Progress {
+  edge = (column - @left) * @block_bytes
+  Progress { heading, top: rows.start - @top, bottom: rows.end - @top, edge }
+}
+
+spec fn Patch.progress_before(self, heading: Heading) -> Progress {
+  edge = if heading.is_left { @bytes_from_left + @row_bytes } else { Int(@bytes_from_left) }
+  Progress { heading, top: @rows_from_top, bottom: @rows_from_top + @rows, edge }
+}
+
+spec fn Patch.progress_after(self, heading: Heading) -> Progress {
+  edge = if heading.is_left { Int(@bytes_from_left) } else { @bytes_from_left + @row_bytes }
+  Progress { ..@progress_before(heading), edge }
+}
+
+spec fn Area.received_byte(
+  self,
+  done: Progress,
+  before: [u8],
+  from: Area,
+  source: [u8],
+  offset: Int,
+) -> u8? {
+  (x, y) = (@x_at(offset), @y_at(offset))
+  if @holds(offset) and done.has(x, y) {
+    source.get(from.offset_at(x, y))
+  } else {
+    before.get(offset)
+  }
+}
+
+// Whether memory has the part of `from` that's done, and is otherwise as it was before.
+spec fn Area.has_received(
+  self,
+  done: Progress,
+  memory: [u8],
+  before: [u8],
+  from: Area,
+  source: [u8],
+) -> Bool {
+  memory.size == before.size and every offset in 0..memory.size {
+    memory[offset] == @received_byte(done, before, from, source, offset)
+  }
+}
+
+// What a copy of another patch's rows to this one's leaves at an offset.
+spec fn Patch.received_byte(self, before: [u8], from: Patch, source: [u8], offset: Int) -> u8? {
+  opaque
+
+  at = offset - @offset
+  if not is_in_rows(at, @stride, @rows, @row_bytes) { return before.get(offset) }
+  source.get(from.offset + at / @stride * from.stride + at % @stride)
+}
+
+spec fn Patch.has_received(self, after: [u8], before: [u8], from: Patch, source: [u8]) -> Bool {
+  after.size == before.size and every offset in 0..after.size {
+    after[offset] == @received_byte(before, from, source, offset)
+  }
+}
+
+proof fn areas_are_alike(
+  layout: Layout,
+  rect: Rect,
+  from: Area,
+  to_layout: Layout,
+  to_rect: Rect,
+  to: Area,
+) {
+  require from.is_of(layout, rect), to.is_of(to_layout, to_rect)
+  require layout.texture.block == to_layout.texture.block
+  require rect.width == to_rect.width, rect.height == to_rect.height
+  claim to.is_like(from)
+
+  block = layout.texture.block
+  span_in_blocks(rect.x, rect.x + rect.width, block.width, from.level.width)
+  span_in_blocks(rect.y, rect.y + rect.height, block.height, from.level.height)
+  span_in_blocks(to_rect.x, to_rect.x + rect.width, block.width, to.level.width)
+  span_in_blocks(to_rect.y, to_rect.y + rect.height, block.height, to.level.height)
+}
+
+// This restates what `copy_rows` does in terms of whole memories.
+proof fn rows_are_received(to: Patch, after: [u8], before: [u8], from: Patch, source: [u8]) {
+  require to.is_copied(after, before, to.offset, to.stride, source, from.offset, from.stride)
+  claim to.has_received(after, before, from, source)
+
+  prove every offset in 0..after.size {
+    after[offset] == to.received_byte(before, from, source, offset)
+  } by {
+    at = offset - to.offset
+    if at < 0 {
+      prove after[..to.offset][offset] == before[offset]
+    } else {
+      prove after[to.offset..][at] == copied_byte(
+        before[to.offset..],
+        to.stride,
+        source[from.offset..],
+        from.stride,
+        to.rows,
+        to.row_bytes,
+        at,
+      )
+    }
+  }
+}
+
+proof fn patch_is_received(
+  to: Area,
+  target: Patch,
+  heading: Heading,
+  after: [u8],
+  before: [u8],
+  first: [u8],
+  from: Area,
+  patch: Patch,
+  source: [u8],
+) {
+  require to.has_patch(target), from.has_patch(patch), target.is_like(patch)
+  require to.has_received(target.progress_before(heading), before, first, from, source)
+  require target.has_received(after, before, patch, source)
+  claim to.has_received(target.progress_after(heading), after, first, from, source)
+
+  prove every offset in 0..after.size {
+    after[offset] == to.received_byte(target.progress_after(heading), first, from, source, offset)
+  } by {
+    rows_in_memory(to, target, offset)
+    prove after[offset] == target.received_byte(before, patch, source, offset)
+    if is_in_rows(offset - target.offset, target.stride, target.rows, target.row_bytes) {
+      patch_agrees(from, patch, to.x_at(offset), to.y_at(offset))
+    }
+  }
+}
+
+proof fn rect_is_received(
+  layout: Layout,
+  rect: Rect,
+  from: Area,
+  source: [u8],
+  to_layout: Layout,
+  to_rect: Rect,
+  to: Area,
+  done: Progress,
+  memory: [u8],
+  before: [u8],
+) {
+  require from.is_of(layout, rect), to.is_of(to_layout, to_rect), to.layer_end() <= memory.size
+  require layout.texture.block == to_layout.texture.block
+  require to.has_received(done, memory, before, from, source)
+  require done.top == done.bottom
+  require to.left == to.right or done.top == if done.heading.is_up { 0 } else { to.height() }
+  claim layout.has_same_blocks(source, rect, to_layout, memory, to_rect)
+  claim every offset in 0..memory.size {
+    to_layout.touches(to_rect, offset) or memory[offset] == before[offset]
+  } by {
+    area_is_rect(to_layout, to_rect, to, offset)
+  }
+
+  block = layout.texture.block
+  prove every pixel: Pixel {
+    every to_pixel: Pixel {
+      every byte in 0..block.bytes {
+        if are_matching(rect, pixel, to_rect, to_pixel) {
+          source.get(layout.address(pixel) + byte) is some(value)
+            and memory.get(to_layout.address(to_pixel) + byte) == value
+        }
+      }
+    }
+  } by {
+    x = (pixel.x - rect.x) / block.width * block.bytes + byte
+    y = (pixel.y - rect.y) / block.height
+    pixel_is_in_area(layout, rect, from, pixel, byte)
+    pixel_is_in_area(to_layout, to_rect, to, to_pixel, byte)
+    offset_is_in_layer(to, x, y)
+    offset_leads_to_place(to, x, y)
+  }
+}
