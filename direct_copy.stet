@@ -60,86 +60,132 @@ pub fn Layout.copy_to(
   if memory.size < @size { fail :short_source_memory }
   if to_memory.size < to_layout.size { fail :short_destination_memory }
 
-  spec heading = Heading { is_up: false, is_left: false }
   proof areas_are_alike(self, rect, from, to_layout, to_rect, to)
-  var row_cuts = PairedCuts(from.row_spans(), to.row_spans())
-  while row_cuts.next() is some(rows) {
-    invariant row_cuts.is_rest_of(from.row_spans(), to.row_spans(), false)
-    invariant to.has_received(
-      to.at_row(heading, row_cuts.edge()),
-      to_memory,
-      old to_memory,
-      from,
-      memory,
-    )
-
-    decreases row_cuts.to.end - row_cuts.to.at
-
-    var column_cuts = PairedCuts(from.column_spans(), to.column_spans())
-    while column_cuts.next() is some(columns) {
-      invariant column_cuts.is_rest_of(from.column_spans(), to.column_spans(), false)
-      invariant to.has_received(
-        to.at_column(heading, rows.to, column_cuts.edge()),
-        to_memory,
-        old to_memory,
-        from,
-        memory,
-      )
-
-      decreases column_cuts.to.end - column_cuts.to.at
-
-      source = from.patch(rows.from, columns.from)
-      target = to.patch(rows.to, columns.to)
-      in_source = memory[source.offset..]
-      spec before = to_memory
-      copy_rows(edit to_memory[target.offset..], target.stride, in_source, source.stride, target)
-      proof rows_are_received(target, to_memory, before, source, memory)
-      proof patch_is_received(
-        to,
-        target,
-        heading,
-        to_memory,
-        before,
-        old to_memory,
-        from,
-        source,
-        memory,
-      )
-    }
-  }
-
-  proof rect_is_received(
-    self,
-    rect,
-    from,
-    memory,
-    to_layout,
-    to_rect,
-    to,
-    to.at_row(heading, to.bottom),
-    to_memory,
-    old to_memory,
-  )
+  copy_area(edit to_memory, to, memory, from)
+  proof rect_is_received(self, rect, from, memory, to_layout, to_rect, to, to_memory, old to_memory)
 }
 
 // Copies a rectangle to another place in the same texture, where its top left corner goes to
 // `corner`. If the two overlap, it's as if the whole source were read before anything is written.
 pub fn Layout.copy_within(self, edit memory: [u8], rect: Rect, corner: Pixel) fails CopyError {
+  spec to_rect = destination_of(rect, corner)
+  spec refusal = @refusal_within(memory.size, rect, to_rect)
+
+  claim if fails error { refusal == error } else { refusal is none }
+  claim if fails { memory == old memory }
+  claim if succeeds { @has_same_blocks(old memory, rect, self, memory, to_rect) }
+  claim every offset in 0..memory.size {
+    @touches(to_rect, offset) or memory[offset] == (old memory)[offset]
+  }
+
+  claim never panics
+  claim terminates
+  claim never allocates
+
   from = @area_of(rect) catch error { fail :source(error) }
   to = @area_of(rect.moved_to(corner)) catch error { fail :destination(error) }
   if memory.size < @size { fail :short_memory }
 
-  // Each walk begins on the side that the pixels move toward, so it only overwrites what it has
-  // read already.
-  for rows in PairedCuts(from.row_spans(), to.row_spans(), to.top > from.top) {
-    for columns in PairedCuts(from.column_spans(), to.column_spans(), to.left > from.left) {
-      move_rows(edit memory, to.patch(rows.to, columns.to), from.patch(rows.from, columns.from))
+  proof areas_are_alike(self, rect, from, self, to_rect, to)
+  proof layers_are_same_or_apart(self, rect, from, to_rect, to)
+  move_area(edit memory, to, from)
+  proof rect_is_received(self, rect, from, old memory, self, to_rect, to, memory, old memory)
+}
+
+fn copy_area(edit memory: [u8], to: Area, source: [u8], from: Area) {
+  spec heading = Heading { is_up: false, is_left: false }
+  spec first = old memory
+
+  proved require to.is_like(from)
+  proved require to.layer_end() <= memory.size and from.layer_end() <= source.size
+  claim to.has_received(all_done(), memory, first, from, source)
+  claim never panics
+  claim terminates
+
+  var row_cuts = PairedCuts(from.row_spans(), to.row_spans())
+  while row_cuts.next() is some(rows) {
+    invariant row_cuts.is_rest_of(from.row_spans(), to.row_spans(), false)
+    invariant to.has_received(to.at_row(heading, row_cuts), memory, first, from, source)
+    decreases row_cuts.length()
+
+    var column_cuts = PairedCuts(from.column_spans(), to.column_spans())
+    while column_cuts.next() is some(columns) {
+      invariant column_cuts.is_rest_of(from.column_spans(), to.column_spans(), false)
+      invariant to.has_received(
+        to.at_column(heading, rows, column_cuts),
+        memory,
+        first,
+        from,
+        source,
+      )
+      decreases column_cuts.length()
+
+      patch = from.patch(rows.from, columns.from)
+      target = to.patch(rows.to, columns.to)
+      proof columns_are_alike(from, to, columns)
+      spec before = memory
+      copy_rows(
+        edit memory[target.offset..],
+        target.stride,
+        source[patch.offset..],
+        patch.stride,
+        target,
+      )
+      proof rows_are_received(target, memory, before, patch, source)
+      proof patch_is_received(to, target, heading, memory, before, first, from, patch, source)
     }
   }
 }
 
-// Copies one patch's rows to another's, which may overlap them.
+// Each walk begins on the side that the pixels move toward, so it only overwrites what it has read
+// already.
+fn move_area(edit memory: [u8], to: Area, from: Area) {
+  spec heading = to.heading_from(from)
+  spec first = old memory
+
+  proved require to.is_like(from) and (to.is_in_layer_of(from) or to.is_apart_from(from))
+  proved require to.layer_end() <= memory.size and from.layer_end() <= memory.size
+  claim to.has_received(all_done(), memory, first, from, first)
+  claim never panics
+  claim terminates
+
+  var row_cuts = PairedCuts(from.row_spans(), to.row_spans(), to.top > from.top)
+  while row_cuts.next() is some(rows) {
+    invariant row_cuts.is_rest_of(from.row_spans(), to.row_spans(), heading.is_up)
+    invariant to.has_received(to.at_row(heading, row_cuts), memory, first, from, first)
+    decreases row_cuts.length()
+
+    var column_cuts = PairedCuts(from.column_spans(), to.column_spans(), to.left > from.left)
+    while column_cuts.next() is some(columns) {
+      invariant column_cuts.is_rest_of(from.column_spans(), to.column_spans(), heading.is_left)
+      invariant to.has_received(
+        to.at_column(heading, rows, column_cuts),
+        memory,
+        first,
+        from,
+        first,
+      )
+      decreases column_cuts.length()
+
+      patch = from.patch(rows.from, columns.from)
+      target = to.patch(rows.to, columns.to)
+      proof columns_are_alike(from, to, columns)
+      proof patch_is_in_layer(from, patch)
+      proof patch_is_in_layer(to, target)
+      spec before = memory
+      move_rows(edit memory, target, patch)
+      proof patch_is_moved(to, target, memory, before, first, from, patch)
+    }
+  }
+}
+
+// Copies one patch's rows to another's, which may overlap them. It's a single run if neither has
+// gaps between them.
 simd fn move_rows(edit memory: [u8], to: Patch, from: Patch) {
+  proved require can_move(to, from, memory.size)
+  claim to.has_received(memory, old memory, from, old memory)
+  claim never panics
+
   size = to.row_bytes
   if to.stride == size and from.stride == size {
     memory.copy_items(from.offset, to.offset, to.rows * size)
@@ -147,8 +193,14 @@ simd fn move_rows(edit memory: [u8], to: Patch, from: Patch) {
   }
 
   for done in 0..to.rows {
+    invariant are_rows_moved(to, from, done, memory, old memory)
+
     row = if to.offset > from.offset { to.rows - 1 - done } else { done }
+    proof row_is_in_patch(to, row)
+    proof row_is_in_patch(from, row)
+    spec before = memory
     memory.copy_items(from.offset + row * from.stride, to.offset + row * to.stride, size)
+    proof row_is_moved(to, from, done, memory, before, old memory)
   }
 }
 

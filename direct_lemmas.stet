@@ -46,6 +46,8 @@ spec fn PairedCuts.is_rest_of(self, from: Cuts, to: Cuts, is_backward: Bool) -> 
     and if is_backward { @to.at == to.at } else { @to.end == to.end }
 }
 
+spec fn PairedCuts.length(self) -> Int { @to.end - @to.at }
+
 // The destination's row or column that a walk has got to.
 spec fn PairedCuts.edge(self) -> Int {
   if @is_backward { @to.end } else { @to.at }
@@ -64,13 +66,18 @@ spec fn Progress.has(self, x: Int, y: Int) -> Bool {
   if @heading.is_left { x >= @edge } else { x < @edge }
 }
 
-spec fn Area.at_row(self, heading: Heading, row: Int) -> Progress {
-  Progress { heading, top: row - @top, bottom: row - @top, edge: 0 }
+spec fn Area.at_row(self, heading: Heading, rows: PairedCuts) -> Progress {
+  Progress { heading, top: rows.edge() - @top, bottom: rows.edge() - @top, edge: 0 }
 }
 
-spec fn Area.at_column(self, heading: Heading, rows: Span, column: Int) -> Progress {
-  edge = (column - @left) * @block_bytes
-  Progress { heading, top: rows.start - @top, bottom: rows.end - @top, edge }
+spec fn Area.at_column(self, heading: Heading, rows: PairedSpans, columns: PairedCuts) -> Progress {
+  edge = (columns.edge() - @left) * @block_bytes
+  Progress { heading, top: rows.to.start - @top, bottom: rows.to.end - @top, edge }
+}
+
+// A walk upward ends above row 0.
+spec fn all_done() -> Progress {
+  Progress { heading: Heading { is_up: true, is_left: false }, top: 0, bottom: 0, edge: 0 }
 }
 
 spec fn Patch.progress_before(self, heading: Heading) -> Progress {
@@ -148,6 +155,16 @@ proof fn areas_are_alike(
   span_in_blocks(to_rect.y, to_rect.y + rect.height, block.height, to.level.height)
 }
 
+proof fn columns_are_alike(from: Area, to: Area, columns: PairedSpans) {
+  require to.is_like(from)
+  require columns.from.start - from.left == columns.to.start - to.left
+  require columns.from.end - from.left == columns.to.end - to.left
+  claim (columns.from.start - from.left) * from.block_bytes
+    == (columns.to.start - to.left) * to.block_bytes
+  claim (columns.from.end - from.left) * from.block_bytes
+    == (columns.to.end - to.left) * to.block_bytes
+}
+
 // This restates what `copy_rows` does in terms of whole memories.
 proof fn rows_are_received(to: Patch, after: [u8], before: [u8], from: Patch, source: [u8]) {
   require to.is_copied(after, before, to.offset, to.stride, source, from.offset, from.stride)
@@ -208,15 +225,12 @@ proof fn rect_is_received(
   to_layout: Layout,
   to_rect: Rect,
   to: Area,
-  done: Progress,
   memory: [u8],
   before: [u8],
 ) {
   require from.is_of(layout, rect), to.is_of(to_layout, to_rect), to.layer_end() <= memory.size
   require layout.texture.block == to_layout.texture.block
-  require to.has_received(done, memory, before, from, source)
-  require done.top == done.bottom
-  require to.left == to.right or done.top == if done.heading.is_up { 0 } else { to.height() }
+  require to.has_received(all_done(), memory, before, from, source)
   claim layout.has_same_blocks(source, rect, to_layout, memory, to_rect)
   claim every offset in 0..memory.size {
     to_layout.touches(to_rect, offset) or memory[offset] == before[offset]

@@ -55,6 +55,13 @@ pub spec fn Layout.refusal_to(
   if to_memory_size < to_layout.size { :short_destination_memory } else { none }
 }
 
+// The same for `copy_within`.
+pub spec fn Layout.refusal_within(self, memory_size: Int, rect: Rect, to_rect: Rect) -> CopyError? {
+  if @rect_fault(rect) is some(error) { return :source(error) }
+  if @rect_fault(to_rect) is some(error) { return :destination(error) }
+  if memory_size < @size { :short_memory } else { none }
+}
+
 spec fn Layout.rect_fault(self, rect: Rect) -> RectError? {
   if not @is_inside(rect) { :outside } else if not @accepts(rect) { :splits_block } else { none }
 }

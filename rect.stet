@@ -167,7 +167,7 @@ inline fn Area.column_spans(self) -> Cuts {
 
 inline fn Area.patch(self, rows: Span, columns: Span) -> Patch {
   proved require @has_spans(rows, columns)
-  claim @has_patch(result)
+  claim @has_patch(result) and result.stride == @level.patch_pitch() * @block_bytes
   claim result.rows_from_top == rows.start - @top and result.rows == rows.end - rows.start
   claim result.bytes_from_left == (columns.start - @left) * @block_bytes
   claim result.bytes_from_left + result.row_bytes == (columns.end - @left) * @block_bytes

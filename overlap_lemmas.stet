@@ -1,0 +1,185 @@
+// The steps that show that a copy within one memory reads each byte before it overwrites it.
+
+part of miptile
+
+spec fn Area.is_in_layer_of(self, other: Area) -> Bool {
+  @level == other.level and @layer_start == other.layer_start
+}
+
+spec fn Area.is_apart_from(self, other: Area) -> Bool {
+  @layer_end() <= other.layer_start or other.layer_end() <= @layer_start
+}
+
+// Whether one patch's rows can be copied to another's in a memory of this size. If they're evenly
+// spaced in both, then the right order is enough, and otherwise they have to be apart.
+spec fn can_move(to: Patch, from: Patch, size: Int) -> Bool {
+  to.is_like(from)
+    and to.rows >= 1
+    and 1 <= to.row_bytes <= min(to.stride, from.stride)
+    and max(to.end(), from.end()) <= size
+    and (to.stride == from.stride or to.end() <= from.offset or from.end() <= to.offset)
+}
+
+proof fn layers_are_same_or_apart(layout: Layout, rect: Rect, from: Area, to_rect: Rect, to: Area) {
+  require from.is_of(layout, rect), to.is_of(layout, to_rect)
+  claim to.is_in_layer_of(from) or to.is_apart_from(from)
+
+  layer_is_in_level(layout, rect, from)
+  layer_is_in_level(layout, to_rect, to)
+  if rect.level == to_rect.level {
+    multiples_are_apart(rect.layer, to_rect.layer, to.level.layer_bytes)
+  }
+}
+
+proof fn layer_is_in_level(layout: Layout, rect: Rect, area: Area) {
+  require area.is_of(layout, rect)
+  claim area.level.start <= area.layer_start
+  claim area.layer_end()
+    <= area.layer_start + area.level.layer_bytes
+    <= end_of(area.level, layout.texture)
+
+  mul_monotonic(rect.layer + 1, layout.texture.layers, area.level.layer_bytes)
+}
+
+proof fn patch_is_in_layer(area: Area, patch: Patch) {
+  require area.has_patch(patch)
+  claim area.layer_start <= patch.offset
+
+  patch_agrees(area, patch, patch.bytes_from_left, patch.rows_from_top)
+  offset_is_in_layer(area, patch.bytes_from_left, patch.rows_from_top)
+}
+
+// A walk begins on the side that the pixels move toward.
+spec fn Area.heading_from(self, from: Area) -> Heading {
+  Heading { is_up: @top > from.top, is_left: @left > from.left }
+}
+
+// If a byte of the source is in the destination too, then the walk gets there no sooner than it
+// reads that byte.
+proof fn source_is_ahead(to: Area, target: Patch, from: Area, x: Int, y: Int) {
+  require to.is_like(from), to.is_in_layer_of(from) or to.is_apart_from(from)
+  require from.has(x, y), target.has(x, y)
+
+  spec offset = from.offset_at(x, y)
+  claim not (to.holds(offset)
+    and target.progress_before(to.heading_from(from)).has(to.x_at(offset), to.y_at(offset)))
+
+  offset_leads_to_place(from, x, y)
+  if to.is_in_layer_of(from) {
+    prove to.y_at(offset) == y + from.top - to.top
+    prove to.x_at(offset) == x + (from.left - to.left) * to.block_bytes
+  } else if to.holds(offset) {
+    offset_is_in_layer(from, x, y)
+    place_leads_to_offset(to, offset)
+    offset_is_in_layer(to, to.x_at(offset), to.y_at(offset))
+  }
+}
+
+// So a patch's source is still as it was at first.
+proof fn patch_is_moved(
+  to: Area,
+  target: Patch,
+  after: [u8],
+  before: [u8],
+  first: [u8],
+  from: Area,
+  patch: Patch,
+) {
+  spec heading = to.heading_from(from)
+
+  require to.is_like(from), to.is_in_layer_of(from) or to.is_apart_from(from)
+  require to.has_patch(target), from.has_patch(patch), target.is_like(patch)
+  require to.has_received(target.progress_before(heading), before, first, from, first)
+  require target.has_received(after, before, patch, before)
+
+  claim to.has_received(target.progress_after(heading), after, first, from, first)
+
+  prove every offset in 0..after.size {
+    after[offset] == target.received_byte(before, patch, first, offset)
+  } by {
+    at = offset - target.offset
+    prove after[offset] == target.received_byte(before, patch, before, offset)
+    if is_in_rows(at, target.stride, target.rows, target.row_bytes) {
+      x = target.bytes_from_left + at % target.stride
+      y = target.rows_from_top + at / target.stride
+      patch_agrees(from, patch, x, y)
+      source_is_ahead(to, target, from, x, y)
+      prove before.get(from.offset_at(x, y)) == first.get(from.offset_at(x, y))
+    }
+  }
+
+  patch_is_received(to, target, heading, after, before, first, from, patch, first)
+}
+
+// Whether an offset is in one of the first `done` rows that `move_rows` writes.
+spec fn is_moved(to: Patch, from: Patch, done: Int, offset: Int) -> Bool {
+  if to.offset > from.offset {
+    offset >= to.row_start(to.rows - done)
+  } else {
+    offset < to.row_start(done)
+  }
+}
+
+spec fn are_rows_moved(to: Patch, from: Patch, done: Int, memory: [u8], first: [u8]) -> Bool {
+  memory.size == first.size and every offset in 0..memory.size {
+    memory[offset]
+      == if is_moved(to, from, done, offset) {
+        to.received_byte(first, from, first, offset)
+      } else {
+        first.get(offset)
+      }
+  }
+}
+
+// Whether `after` is `before` with `size` bytes copied from one offset to another.
+spec fn is_run_moved(after: [u8], before: [u8], from: Int, to: Int, size: Int) -> Bool {
+  after.size == before.size and every offset in 0..after.size {
+    after[offset] == before.get(if to <= offset < to + size { offset - to + from } else { offset })
+  }
+}
+
+proof fn row_is_in_patch(patch: Patch, row: Int) {
+  require 0 <= row < patch.rows
+  claim patch.offset <= patch.row_start(row)
+    and patch.row_start(row) + patch.row_bytes <= patch.end()
+
+  mul_monotonic(row, patch.rows - 1, patch.stride)
+}
+
+proof fn row_is_moved(to: Patch, from: Patch, done: Int, after: [u8], before: [u8], first: [u8]) {
+  spec row = if to.offset > from.offset { to.rows - 1 - done } else { done }
+
+  require can_move(to, from, first.size), 0 <= done < to.rows
+  require are_rows_moved(to, from, done, before, first)
+  require is_run_moved(after, before, from.row_start(row), to.row_start(row), to.row_bytes)
+
+  claim are_rows_moved(to, from, done + 1, after, first)
+
+  row_is_in_patch(to, row)
+  row_is_in_patch(from, row)
+  prove every offset in 0..after.size {
+    after[offset]
+      == if is_moved(to, from, done + 1, offset) {
+        to.received_byte(first, from, first, offset)
+      } else {
+        first.get(offset)
+      }
+  } by {
+    byte = offset - to.row_start(row)
+    if 0 <= byte < to.stride {
+      index_splits(row, byte, to.stride)
+      if byte < to.row_bytes {
+        source = from.row_start(row) + byte
+        outside_is_kept(to, from, first, source)
+        prove before[source] == first[source]
+      }
+    }
+  }
+}
+
+proof fn outside_is_kept(to: Patch, from: Patch, first: [u8], offset: Int) {
+  require 1 <= to.row_bytes <= to.stride
+  claim if offset < to.offset or offset >= to.end() {
+    to.received_byte(first, from, first, offset) == first.get(offset)
+  }
+}
