@@ -196,11 +196,7 @@ simd fn move_rows(edit memory: [u8], to: Patch, from: Patch) {
     invariant are_rows_moved(to, from, done, memory, old memory)
 
     row = if to.offset > from.offset { to.rows - 1 - done } else { done }
-    proof row_is_in_patch(to, row)
-    proof row_is_in_patch(from, row)
-    spec before = memory
     memory.copy_items(from.offset + row * from.stride, to.offset + row * to.stride, size)
-    proof row_is_moved(to, from, done, memory, before, old memory)
   }
 }
 

@@ -169,25 +169,6 @@ proof fn columns_are_alike(from: Area, to: Area, columns: PairedSpans) {
 proof fn rows_are_received(to: Patch, after: [u8], before: [u8], from: Patch, source: [u8]) {
   require to.is_copied(after, before, to.offset, to.stride, source, from.offset, from.stride)
   claim to.has_received(after, before, from, source)
-
-  prove every offset in 0..after.size {
-    after[offset] == to.received_byte(before, from, source, offset)
-  } by {
-    at = offset - to.offset
-    if at < 0 {
-      prove after[..to.offset][offset] == before[offset]
-    } else {
-      prove after[to.offset..][at] == copied_byte(
-        before[to.offset..],
-        to.stride,
-        source[from.offset..],
-        from.stride,
-        to.rows,
-        to.row_bytes,
-        at,
-      )
-    }
-  }
 }
 
 proof fn patch_is_received(

@@ -37,15 +37,12 @@ proof fn layer_is_in_level(layout: Layout, rect: Rect, area: Area) {
   claim area.layer_end()
     <= area.layer_start + area.level.layer_bytes
     <= end_of(area.level, layout.texture)
-
-  mul_monotonic(rect.layer + 1, layout.texture.layers, area.level.layer_bytes)
 }
 
 proof fn patch_is_in_layer(area: Area, patch: Patch) {
   require area.has_patch(patch)
   claim area.layer_start <= patch.offset
 
-  patch_agrees(area, patch, patch.bytes_from_left, patch.rows_from_top)
   offset_is_in_layer(area, patch.bytes_from_left, patch.rows_from_top)
 }
 
@@ -69,7 +66,6 @@ proof fn source_is_ahead(to: Area, target: Patch, from: Area, x: Int, y: Int) {
     prove to.y_at(offset) == y + from.top - to.top
     prove to.x_at(offset) == x + (from.left - to.left) * to.block_bytes
   } else if to.holds(offset) {
-    offset_is_in_layer(from, x, y)
     place_leads_to_offset(to, offset)
     offset_is_in_layer(to, to.x_at(offset), to.y_at(offset))
   }
@@ -98,13 +94,11 @@ proof fn patch_is_moved(
     after[offset] == target.received_byte(before, patch, first, offset)
   } by {
     at = offset - target.offset
-    prove after[offset] == target.received_byte(before, patch, before, offset)
     if is_in_rows(at, target.stride, target.rows, target.row_bytes) {
       x = target.bytes_from_left + at % target.stride
       y = target.rows_from_top + at / target.stride
       patch_agrees(from, patch, x, y)
       source_is_ahead(to, target, from, x, y)
-      prove before.get(from.offset_at(x, y)) == first.get(from.offset_at(x, y))
     }
   }
 
@@ -128,58 +122,5 @@ spec fn are_rows_moved(to: Patch, from: Patch, done: Int, memory: [u8], first: [
       } else {
         first.get(offset)
       }
-  }
-}
-
-// Whether `after` is `before` with `size` bytes copied from one offset to another.
-spec fn is_run_moved(after: [u8], before: [u8], from: Int, to: Int, size: Int) -> Bool {
-  after.size == before.size and every offset in 0..after.size {
-    after[offset] == before.get(if to <= offset < to + size { offset - to + from } else { offset })
-  }
-}
-
-proof fn row_is_in_patch(patch: Patch, row: Int) {
-  require 0 <= row < patch.rows
-  claim patch.offset <= patch.row_start(row)
-    and patch.row_start(row) + patch.row_bytes <= patch.end()
-
-  mul_monotonic(row, patch.rows - 1, patch.stride)
-}
-
-proof fn row_is_moved(to: Patch, from: Patch, done: Int, after: [u8], before: [u8], first: [u8]) {
-  spec row = if to.offset > from.offset { to.rows - 1 - done } else { done }
-
-  require can_move(to, from, first.size), 0 <= done < to.rows
-  require are_rows_moved(to, from, done, before, first)
-  require is_run_moved(after, before, from.row_start(row), to.row_start(row), to.row_bytes)
-
-  claim are_rows_moved(to, from, done + 1, after, first)
-
-  row_is_in_patch(to, row)
-  row_is_in_patch(from, row)
-  prove every offset in 0..after.size {
-    after[offset]
-      == if is_moved(to, from, done + 1, offset) {
-        to.received_byte(first, from, first, offset)
-      } else {
-        first.get(offset)
-      }
-  } by {
-    byte = offset - to.row_start(row)
-    if 0 <= byte < to.stride {
-      index_splits(row, byte, to.stride)
-      if byte < to.row_bytes {
-        source = from.row_start(row) + byte
-        outside_is_kept(to, from, first, source)
-        prove before[source] == first[source]
-      }
-    }
-  }
-}
-
-proof fn outside_is_kept(to: Patch, from: Patch, first: [u8], offset: Int) {
-  require 1 <= to.row_bytes <= to.stride
-  claim if offset < to.offset or offset >= to.end() {
-    to.received_byte(first, from, first, offset) == first.get(offset)
   }
 }
