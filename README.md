@@ -1,5 +1,5 @@
 # miptile
-A Stet package that lays out a texture's layers and mip levels (its shrinking copies) in memory tiles. It chooses the tile shape, packs the tiny levels into a shared tail, converts pixels to offsets and back, copies rectangles, and lists the pages that they touch. The memory is yours, and can be any `[u8]`. Pages are counted from its first byte, so they're only the machine's own pages if it begins on a page boundary, which a `List` like the one below needn't.
+A Stet package that lays out a texture's layers and mip levels (its shrinking copies) in memory tiles. It chooses the tile shape, packs the tiny levels into a shared tail, converts pixels to offsets and back, copies rectangles in, out and from one tiled place to another, and lists the pages that they touch. The memory is yours, and can be any `[u8]`. Pages are counted from its first byte, so they're only the machine's own pages if it begins on a page boundary, which a `List` like the one below needn't.
 
 Add it with `stet add PATH/TO/THIS/FOLDER gfx/miptile`, and then:
 
@@ -30,11 +30,39 @@ demo/main.stet is a longer one. Build it with `stet build demo/main.stet -o tmp/
 | `locate(offset)` | Returns the block's top left pixel and the byte within the block, or none for padding or an offset outside the memory. |
 | `write(edit memory, rect, picture, stride)` | Copies a picture into a rectangle. |
 | `read(memory, rect, edit picture, stride)` | Copies a rectangle out to a picture. |
+| `copy_within(edit memory, rect, corner)` | Copies a rectangle to another place in the same texture, which may overlap it. |
+| `copy_to(memory, rect, to_layout, edit to_memory, corner)` | Copies a rectangle to another texture. |
+| `rect.moved_to(corner)` | Returns the rectangle of the same size at that corner, which is such a copy's destination. |
 | `pages(rect)` | Returns the numbers of the pages that hold the rectangle's bytes, in rising order. |
 | `whole(layer, level)` | Returns the rectangle that covers one layer of a level. |
 | `picture_bytes(rect)` | Returns the size of a rectangle's picture, with no gap between rows. |
 
 Coordinates count the pixels of their own level. A rectangle is refused unless it's inside that level, with each edge between blocks or at the level's edge. A picture is the rectangle's blocks in plain rows, which begin `stride` bytes apart. Leave the stride out if there's no gap between them.
+
+## Direct copies
+`copy_within` and `copy_to` move pixels that are already tiled, with no picture in between. `corner` is the pixel where the rectangle's top left corner goes, with its layer and level. With the layout and memory above, this scrolls a panel up by a line of 16 pixels:
+
+```stet
+  text = Rect { x: 400, y: 216, width: 800, height: 584, layer: 1 }
+  corner = Pixel { x: 400, y: 200, layer: 1 }
+  layout.copy_within(edit memory, text, corner)
+  to_send = layout.pages(text.moved_to(corner))  // These include every page that changed.
+```
+
+- The result is as if the whole source had been read before anything was written. The part of the source that isn't overwritten keeps its pixels, so the panel's last line is still there for you to write over.
+- A copy can go between any layers and levels, tiled or in the tail. A `Pixel` is in layer 0 and level 0 unless it says otherwise, wherever the source is.
+- Two textures may differ in anything but their blocks' width, height and bytes. Nothing is scaled, clipped or converted.
+- Each rectangle is checked in its own level, even if it's empty. So a block that a level's edge cuts short can only go where the destination's edge cuts it equally short. All its bytes are copied.
+
+A refusal is a `CopyError`, and is the first of these that applies:
+
+| Error | Meaning |
+|-|-|
+| `blocks_differ` | The two textures' blocks differ. |
+| `source(error)` | The source is `outside`, or it `splits_block`. |
+| `destination(error)` | The same, for the destination. |
+| `short_source_memory`, and then `short_destination_memory` | That memory of a `copy_to` is smaller than its layout's size. |
+| `short_memory` | The one memory of a `copy_within` is. |
 
 ## The layout
 - A **block** can have any width, height and size, such as `Block { width: 6, height: 5, bytes: 16 }`.
@@ -53,15 +81,18 @@ Coordinates count the pixels of their own level. A rectangle is refused unless i
 | `tail_alignment` | Each picture in the tail starts at a multiple of this, and is padded to one | 64 |
 
 ## Speed
-A copy goes through memory in order, a tile's row at a time, or in a single run where neither side has gaps. These are the best times on one core of a busy server, for the texture above:
+A copy goes a tile at a time, row by row, or in a single run where neither side has gaps. A direct copy is cut wherever either rectangle crosses a tile. These are the best times on one core of a busy server, for the texture above:
 
 | Call | Time |
 |-|-|
-| Writing or reading a whole eye (14 MB) | 1.2 to 1.3 ms, where a plain copy takes 1.2 ms |
+| Writing or reading a whole eye (14 MB) | 1.2 ms or more, where a plain copy takes 1.2 ms |
+| Copying a whole eye to the other | 1.0 ms, where reading it and writing it back takes 3.0 ms |
+| Scrolling an eye by one pixel across | 1.2 to 1.3 ms |
+| Scrolling an eye by one pixel down or up | 0.5 to 0.6 ms |
 | Writing 100 by 100 pixels, and listing their pages | 2 µs, and 0.15 µs |
 | `offset_of`, and `locate` | 6 ns, and 12 ns |
 
-bench/main.stet measures these, and is built as the demo is.
+The times vary with the machine and its load, and so do their ratios. Writing an eye has been measured at from 1.0 to 1.85 times as long as a plain copy. bench/main.stet measures these, and is built as the demo is.
 
 ## What's proved
 For every texture, device, rectangle and buffer:
@@ -75,21 +106,27 @@ For every texture, device, rectangle and buffer:
 - Every pixel of every layer and level has an offset, and its whole block is inside the memory. No two blocks share a byte.
 - Each byte of a block leads back to that block, and whatever `locate` finds leads back to its offset.
 
-**Copies**
+**Writing and reading**
 - A `write` puts each block of the picture at its pixels' offset, and changes no other byte: no pixel outside the rectangle, no padding, and nothing after the texture.
 - A `read` fetches each block of the rectangle, and changes nothing between the picture's rows or after them.
-- A copy is refused only if its rectangle is, or if the memory, the picture or the stride is too short. It then changes nothing.
+- Either is refused only if its rectangle is, or if the memory, the picture or the stride is too short. It then changes nothing.
 - `whole` covers just the pixels of its layer and level, and `picture_bytes` is the size of a rectangle's blocks.
 
+**Direct copies**
+- Afterward, each block of the destination holds all the bytes that the matching block of the source held before, even where they overlap.
+- No other byte changes: no pixel outside the destination, no padding, and nothing after the texture.
+- A copy is refused just when one of the errors in "Direct copies" applies, and gives the first that does. It then changes nothing.
+- Neither form allocates any memory.
+
 **Pages**
-- `pages` lists a page just when it holds a byte of one of the rectangle's blocks, so it has every page that a `write` changes. They're in rising order, each once, and inside the memory.
+- `pages` lists a page just when it holds a byte of one of the rectangle's blocks, so it has every page that a `write` or a direct copy to that rectangle changes. They're in rising order, each once, and inside the memory.
 
 **Errors**
-- A refusal's error names something that's really wrong. For a texture, it's the first of the three reasons that applies. A copy only blames a buffer or the stride if its rectangle is accepted.
+- A refusal's error names something that's really wrong. For a texture, it's the first of the three reasons that applies. A `write` or a `read` only blames a buffer or the stride if its rectangle is accepted.
 
 No call can panic, and laying out, copying and listing pages always come to an end. So your own program can say `must not panic` and `must terminate`, as the one in test/importer.sh does.
 
-The claims are at the top of each public function and in laws.stet, and their terms are in rules.stet and rect_rules.stet. The files named for lemmas only hold steps, so you needn't read them to know what's proved.
+The claims are at the top of each public function and in laws.stet, and their terms are in rules.stet, rect_rules.stet and direct_rules.stet. The files named for lemmas only hold steps, so you needn't read them to know what's proved.
 
 The proofs stop at these:
 - They start from values that fit their types. A width of 0, or a tile's side that isn't a power of two, is caught by a check in your own code as you build the value, which panics if it gets as far as running.
@@ -98,7 +135,7 @@ The proofs stop at these:
 - They say what a call's buffers hold afterward, and nothing about its speed or how long its runs are.
 
 ## What's only tested
-- That a copy's runs are long: a row is only cut where its next block is somewhere else in memory. That rows without gaps are then joined into one run is only timed, in bench/main.stet.
+- That a copy's runs are long: a row is only cut where its next block is somewhere else in memory, which for a direct copy may be on either side. That rows without gaps are then joined into one run is only timed, in bench/main.stet, as is that a direct copy beats reading and writing back.
 - That `headset` has the rules in the table above. The proofs hold for any device, so they wouldn't notice a change to it.
 
-The tests also check the proved rules another way, in case a claim has a mistake. They compare the package with a plain version that lists the owner of every byte (tests/model.tests), on small random textures and devices, and copy rows of every size up to 2100 bytes. test/large.stet runs the built package on textures of up to 250 MB, and test/past_4gb.stet on rectangles that lie past 4 GB in memory or in the picture.
+The tests also check the proved rules another way, in case a claim has a mistake. They compare the package with a plain version that lists the owner of every byte (tests/model.tests), on small random textures and devices, copy rows of every size up to 2100 bytes, and move rectangles to every place in a small texture. test/large.stet runs the built package on textures of up to 250 MB, and test/past_4gb.stet on rectangles that lie past 4 GB in memory or in the picture.
