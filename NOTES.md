@@ -1,19 +1,23 @@
 # Notes
 
 ## Open questions about the spec
-None.
+1. Should a preferred tile shape be used even where it takes more memory? Its ticket doesn't say, and all its cases tie for the least. SPEC.md says that the smallest permitted shape is chosen (rule 5), so for now a preference only settles a tie. The ticket's graph gets its 16 by 64 with one level, but not with every level, nor at 512 by 200. Using it anyway would need SPEC.md and rule 5 changed.
+2. Should a preference that can't be used be an error? For now it isn't, even if the device doesn't permit the shape, so that one program can run on several devices. A caller can tell by reading the layout's `tile`.
 
 ## Rules that must always hold
-1. No two pixel blocks share a byte, even at odd sizes, and every block lies inside the texture's memory.
-2. A pixel's offset leads back to that pixel's block, and padding leads to no block.
+1. No two pixel blocks share a byte, even at odd sizes or with a preferred tile shape, and every block lies inside the texture's memory.
+2. A pixel's offset leads back to that pixel's block, and padding leads to no block, with or without a preference.
 3. Updating a rectangle stores all of it and changes nothing outside it. An update that's refused changes nothing at all.
 4. The pages listed for a rectangle are exactly those that it touches. So those of a direct copy's destination include every page that the copy changes.
-5. The tile shape is one that the device permits, and no permitted shape would take less memory.
+5. The tile shape is one that the device permits, and no permitted shape would take less memory, whatever the caller prefers.
 6. After a direct copy, every block of the destination holds what the matching block of the source held before it, even where they overlap.
 7. A direct copy changes no byte outside the destination rectangle, padding included, and a refused copy changes nothing.
+8. A texture that's laid out with no preference has every byte where it was before preferences were added.
 
 ## Other rules
 - The tile shape is chosen once for the whole texture, and not for each level.
+- A caller may prefer one tile shape for a texture. It's used just when it's one of the device's shapes, is permitted for the texture's blocks, and ties for the least memory. Otherwise the texture is laid out as if there were no preference.
+- A preference never changes a texture's size, which levels are in its tail, or whether and why it's refused.
 - Every call refuses a rectangle that cuts a block, even one that could safely round it out to whole blocks.
 - An empty rectangle is checked like any other: it has to be inside its level and on the block grid, and a copy still needs the whole memory and a stride as long as its row. If it's accepted, it copies nothing and touches no page.
 - A list of pages has no limit, so a whole texture of 4 TB gives a list of 8 GB.
