@@ -10,7 +10,8 @@ pub data TileShape { width: PowerOfTwo, height: PowerOfTwo }
 pub data Device {
   page_bytes: PowerOfTwo,
 
-  // When several of these give the same total size, the earliest is used.
+  // When several of these give the same total size, the earliest is used, unless the caller prefers
+  // another of them.
   tile_shapes: List<TileShape>,
 
   // A shape is permitted for a texture if a tile of its blocks has a size in this range.

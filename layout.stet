@@ -58,8 +58,11 @@ LayoutError is Shown {
   }
 }
 
-// Lays a texture out with the permitted tile shape that takes the least memory.
-pub fn Layout.new(texture: Texture, device: Device) -> Layout fails LayoutError {
+// Lays a texture out with the permitted tile shape that takes the least memory. If several tie
+// and `preferred_tile` is one of them, that's the one. Any other preference is passed over, so read
+// the result's `tile` to see which shape it got.
+pub fn Layout.new(texture: Texture, device: Device, preferred_tile: TileShape? = none) -> Layout
+    fails LayoutError {
   claim succeeds
     == (levels_asked(texture) <= full_chain(texture) and any shape in device.tile_shapes {
       is_permitted(shape, texture, device) and total_bytes(shape, texture, device) <= 1 << 56
@@ -82,8 +85,17 @@ pub fn Layout.new(texture: Texture, device: Device) -> Layout fails LayoutError 
     }
   }
 
-  // Of the shapes that tie, the device's earliest wins.
-  claim if succeeds {
+  // Of the shapes that tie, the preferred one wins.
+  claim if succeeds and preferred_tile is some(shape) {
+    if device.tile_shapes.has(shape)
+        and is_permitted(shape, texture, device)
+        and total_bytes(shape, texture, device) == result.size {
+      result.tile == shape
+    }
+  }
+
+  // Failing that, the device's earliest does.
+  claim if succeeds and result.tile != preferred_tile {
     every at, shape in device.tile_shapes {
       if is_permitted(shape, texture, device)
           and total_bytes(shape, texture, device) == result.size {
@@ -118,7 +130,15 @@ pub fn Layout.new(texture: Texture, device: Device) -> Layout fails LayoutError 
       }
     }
 
-    invariant if best is some(smallest) {
+    invariant if best is some(smallest) and preferred_tile is some(preferred) {
+      if device.tile_shapes[..at].has(preferred)
+          and is_permitted(preferred, texture, device)
+          and total_bytes(preferred, texture, device) == smallest.size {
+        smallest.tile == preferred
+      }
+    }
+
+    invariant if best is some(smallest) and smallest.tile != preferred_tile {
       device.tile_shapes[..at].has(smallest.tile)
         and every earlier, tried in device.tile_shapes[..at] {
           if is_permitted(tried, texture, device)
@@ -131,7 +151,11 @@ pub fn Layout.new(texture: Texture, device: Device) -> Layout fails LayoutError 
     tile_bytes = device.tile_bytes(shape, texture.block) else continue
     is_any_permitted = true
     layout = lay_out(texture, level_count, device, shape, tile_bytes) else continue
-    if best is some(smallest) and smallest.size <= layout.size { continue }
+    if best is some(smallest) {
+      wins_tie = layout.size == smallest.size and shape == preferred_tile
+      if layout.size >= smallest.size and not wins_tie { continue }
+    }
+
     best = layout
   }
 
