@@ -14,9 +14,10 @@ fn is_joined(layout: Layout, rect: Rect, column: Int) -> Bool {
 // The claims allow a rectangle to be cut up in any way, even into single blocks.
 test "a row is only cut where its next block is somewhere else, on either side" (seed: u64) {
   var rng = random.new(seed)
-  Sample { texture, device } = sample(edit rng)
+  Sample { texture, device, preferred_tile } = sample(edit rng)
   other = sample_with(edit rng, texture.block)
-  (layout, to_layout) = (Layout(texture, device), Layout(other.texture, other.device))
+  layout = Layout(texture, device, preferred_tile)
+  to_layout = Layout(other.texture, other.device, other.preferred_tile)
   (rect, to_rect) = sample_rects(edit rng, texture, other.texture)
   from = layout.area_of(rect)
   to = to_layout.area_of(to_rect)

@@ -5,8 +5,8 @@ import ./tests/samples { Sample, sample, sample_rect }
 // The claims allow a rectangle to be cut up in any way, even into single blocks.
 test "a row is only cut where its next block is somewhere else in memory" (seed: u64) {
   var rng = random.new(seed)
-  Sample { texture, device } = sample(edit rng)
-  layout = Layout(texture, device)
+  Sample { texture, device, preferred_tile } = sample(edit rng)
+  layout = Layout(texture, device, preferred_tile)
   block = texture.block
   rect = sample_rect(edit rng, texture)
   area = layout.area_of(rect)

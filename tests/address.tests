@@ -6,9 +6,9 @@ import ./samples { Sample, sample }
 
 test "every byte holds what the plain version says" (seed: u64) {
   var rng = random.new(seed)
-  Sample { texture, device } = sample(edit rng)
-  layout = Layout(texture, device)
-  model = model_of(texture, device) else panic("a sample has a permitted shape")
+  Sample { texture, device, preferred_tile } = sample(edit rng)
+  layout = Layout(texture, device, preferred_tile)
+  model = model_of(texture, device, preferred_tile) else panic("a sample has a permitted shape")
   for offset, owner in model.owners {
     if owner is some(held) {
       pixel = Pixel { x: held.x, y: held.y, layer: held.layer, level: held.level }
@@ -23,8 +23,8 @@ test "every byte holds what the plain version says" (seed: u64) {
 // This doesn't use the plain version, so it would notice a mistake that both have.
 test "every pixel has a block, and no two blocks share a byte" (seed: u64) {
   var rng = random.new(seed)
-  Sample { texture, device } = sample(edit rng)
-  layout = Layout(texture, device)
+  Sample { texture, device, preferred_tile } = sample(edit rng)
+  layout = Layout(texture, device, preferred_tile)
   block = texture.block
   var is_used = List.filled(layout.size, false)
   for level, (width, height) in level_sizes(texture) {

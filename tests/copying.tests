@@ -8,9 +8,9 @@ import ./samples { Sample, noise, sample, sample_rect }
 
 test "a copy moves the rectangle's bytes, and changes no others" (seed: u64) {
   var rng = random.new(seed)
-  Sample { texture, device } = sample(edit rng)
-  layout = Layout(texture, device)
-  model = model_of(texture, device) else panic("a sample has a permitted shape")
+  Sample { texture, device, preferred_tile } = sample(edit rng)
+  layout = Layout(texture, device, preferred_tile)
+  model = model_of(texture, device, preferred_tile) else panic("a sample has a permitted shape")
   block = texture.block
   var memory = noise(edit rng, layout.size + rng.below(3))
   for _ in 0..6 {

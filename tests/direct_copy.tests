@@ -19,9 +19,12 @@ test "a copy to another texture matches the plain version" (seed: u64) {
   var rng = random.new(seed)
   from = sample(edit rng)
   to = sample_with(edit rng, from.texture.block)
-  (layout, to_layout) = (Layout(from.texture, from.device), Layout(to.texture, to.device))
-  model = model_of(from.texture, from.device) else panic("a sample has a permitted shape")
-  to_model = model_of(to.texture, to.device) else panic("a sample has a permitted shape")
+  layout = Layout(from.texture, from.device, from.preferred_tile)
+  to_layout = Layout(to.texture, to.device, to.preferred_tile)
+  model = model_of(from.texture, from.device, from.preferred_tile)
+    else panic("a sample has a permitted shape")
+  to_model =
+    model_of(to.texture, to.device, to.preferred_tile) else panic("a sample has a permitted shape")
   memory = noise(edit rng, layout.size + rng.below(3))
   before = noise(edit rng, to_layout.size + rng.below(3))
   for _ in 0..6 {
@@ -140,9 +143,9 @@ test "a refusal's text says which side is at fault" {
 
 test "a copy within a texture matches the plain version" (seed: u64) {
   var rng = random.new(seed)
-  Sample { texture, device } = sample(edit rng)
-  layout = Layout(texture, device)
-  model = model_of(texture, device) else panic("a sample has a permitted shape")
+  Sample { texture, device, preferred_tile } = sample(edit rng)
+  layout = Layout(texture, device, preferred_tile)
+  model = model_of(texture, device, preferred_tile) else panic("a sample has a permitted shape")
   before = noise(edit rng, layout.size + rng.below(3))
   for _ in 0..6 {
     (rect, to_rect) = sample_rects(edit rng, texture, texture)
@@ -167,7 +170,7 @@ test "rectangles may overlap in any direction and by any amount, or be the same"
 
   texture = Texture { width: 16, height: 16, block: Block { bytes: 2 }, levels: 1 }
   layout = Layout(texture, device)
-  model = model_of(texture, device) else panic("the shape is permitted")
+  model = model_of(texture, device, none) else panic("the shape is permitted")
   var rng = random.new(1)
   before = noise(edit rng, layout.size)
   for rect in [

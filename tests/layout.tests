@@ -8,9 +8,9 @@ const rgba: Block = Block { bytes: 4 }
 
 test "the shape, size and levels are the plain version's" (seed: u64) {
   var rng = random.new(seed)
-  Sample { texture, device } = sample(edit rng)
-  layout = Layout(texture, device)
-  model = model_of(texture, device) else panic("a sample has a permitted shape")
+  Sample { texture, device, preferred_tile } = sample(edit rng)
+  layout = Layout(texture, device, preferred_tile)
+  model = model_of(texture, device, preferred_tile) else panic("a sample has a permitted shape")
   expect layout.tile == model.tile and layout.size == model.owners.size
   expect layout.levels.map(level => (Int(level.width), Int(level.height))) == level_sizes(texture)
   for number, level in layout.levels {

@@ -16,15 +16,15 @@ pub fn Owner.is_in(self, rect: Rect) -> Bool {
 // Padding has no owner.
 pub data Model { tile: TileShape, owners: List<Owner?> }
 
-// Tries every permitted shape, and keeps the first of the smallest.
-pub fn model_of(texture: Texture, device: Device) -> Model? {
+// Tries every permitted shape. Of the smallest, it keeps the preferred one, or else the first.
+pub fn model_of(texture: Texture, device: Device, preferred_tile: TileShape?) -> Model? {
   permitted = device.tile_shapes.filter(shape => {
     bytes = shape.width * shape.height * texture.block.bytes
     device.min_tile_bytes <= bytes <= device.max_tile_bytes
   })
 
   models = permitted.map(tile => Model { tile, owners: owners_with(texture, device, tile) })
-  try models.min_by(model => model.owners.size)
+  try models.min_by(model => (model.owners.size, model.tile != preferred_tile))
 }
 
 // The width and height of each level, in pixels.

@@ -6,9 +6,9 @@ import ./samples { Sample, sample, sample_rect }
 
 test "the pages are those that hold the rectangle's bytes in the plain version" (seed: u64) {
   var rng = random.new(seed)
-  Sample { texture, device } = sample(edit rng)
-  layout = Layout(texture, device)
-  model = model_of(texture, device) else panic("a sample has a permitted shape")
+  Sample { texture, device, preferred_tile } = sample(edit rng)
+  layout = Layout(texture, device, preferred_tile)
+  model = model_of(texture, device, preferred_tile) else panic("a sample has a permitted shape")
   for _ in 0..6 {
     rect = sample_rect(edit rng, texture)
     var expected = List<Size>()
@@ -23,8 +23,8 @@ test "the pages are those that hold the rectangle's bytes in the plain version" 
 
 test "the pages are those that an update changes" (seed: u64) {
   var rng = random.new(seed)
-  Sample { texture, device } = sample(edit rng)
-  layout = Layout(texture, device)
+  Sample { texture, device, preferred_tile } = sample(edit rng)
+  layout = Layout(texture, device, preferred_tile)
   rect = sample_rect(edit rng, texture)
   var memory = List.filled(layout.size, u8(0)), changed = List<Size>()
   layout.write(edit memory, rect, List.filled(layout.picture_bytes(rect), u8(1)))

@@ -1,14 +1,15 @@
 // Textures and devices that are small enough to check a byte at a time.
 
-import miptile { Block, Device, Rect, Texture, TileShape }
+import miptile { Block, Device, Layout, Rect, Texture, TileShape }
 import random
 
 import ./model { level_sizes }
 
-pub data Sample { texture: Texture, device: Device }
+pub data Sample { texture: Texture, device: Device, preferred_tile: TileShape? }
 
 // The device permits at least one shape. Tiles may be smaller or larger than pages, and blocks may
-// lie across either.
+// lie across either. There may be no preferred shape, or one that's used, or one that's passed
+// over.
 pub fn sample(edit rng: random.Rng) -> Sample {
   block = Block { width: 1 + rng.below(3), height: 1 + rng.below(3), bytes: 1 + rng.below(5) }
   sample_with(edit rng, block)
@@ -25,13 +26,11 @@ pub fn sample_with(edit rng: random.Rng, block: Block) -> Sample {
   if rng.below(3) == 0 { texture.levels = 1 + rng.below(texture.max_levels()) }
 
   var shapes = List<TileShape>()
-  for _ in 0..1 + rng.below(4) {
-    shapes.push(TileShape { width: 1 << rng.below(5), height: 1 << rng.below(4) })
-  }
+  for _ in 0..1 + rng.below(4) { shapes.push(sample_shape(edit rng)) }
 
   chosen = shapes[rng.below(shapes.size)]
   permitted_bytes = chosen.width * chosen.height * block.bytes
-  device = Device {
+  var device = Device {
     page_bytes: 1 << rng.below(9),
     tile_shapes: shapes,
     min_tile_bytes: permitted_bytes >> rng.below(3),
@@ -40,7 +39,39 @@ pub fn sample_with(edit rng: random.Rng, block: Block) -> Sample {
     tail_alignment: 1 << rng.below(5),
   }
 
-  Sample { texture, device }
+  // Random shapes seldom tie, so a preference would seldom matter without this.
+  if rng.below(2) == 0 and rng.choice(tying_shapes(texture, device)) is some(rival) {
+    device.tile_shapes.insert(rng.below(shapes.size + 1), rival)
+    return Sample { texture, device, preferred_tile: rival }
+  }
+
+  preferred_tile: TileShape? = match rng.below(3) {
+    0 => none
+    1 => sample_shape(edit rng)
+    else => shapes[rng.below(shapes.size)]
+  }
+
+  Sample { texture, device, preferred_tile }
+}
+
+// The other shapes that would take as much memory as the device's choice, if it listed them.
+fn tying_shapes(texture: Texture, device: Device) -> List<TileShape> {
+  usual = Layout(texture, device)
+  var found = List<TileShape>()
+  for width in [1, 2, 4, 8, 16] {
+    for height in [1, 2, 4, 8] {
+      shape = TileShape { width, height }
+      with_shape = Device { ..device, tile_shapes: [shape] }
+      layout = Layout(texture, with_shape) catch :no_permitted_shape { continue }
+      if layout.size == usual.size and shape != usual.tile { found.push(shape) }
+    }
+  }
+
+  found
+}
+
+fn sample_shape(edit rng: random.Rng) -> TileShape {
+  TileShape { width: 1 << rng.below(5), height: 1 << rng.below(4) }
 }
 
 // A rectangle that's inside the texture and on its grid of blocks. It may be empty.
