@@ -69,6 +69,43 @@ pub proof fn there_is_one_tail(texture: Texture, device: Device, earlier: Size, 
   if later < levels_asked(texture) <= full_chain(texture) { levels_shrink(texture, earlier, later) }
 }
 
+// A preference never costs memory, moves a level into or out of the tail, or changes a refusal.
+pub proof fn preference_does_no_harm(texture: Texture, device: Device, shape: TileShape) {
+  claim if Layout(texture, device) returns usual {
+    Layout(texture, device, shape) returns layout
+      and layout.size == usual.size
+      and layout.levels.size == usual.levels.size
+      and every number, level in layout.levels {
+        level.is_in_tail == usual.levels[number].is_in_tail
+      }
+  }
+
+  claim if Layout(texture, device) fails error {
+    Layout(texture, device, shape) fails again and again == error
+  }
+}
+
+// A texture that doesn't get its preferred shape is laid out as if it had no preference.
+pub proof fn unused_preference_is_ignored(texture: Texture, device: Device, shape: TileShape) {
+  claim if Layout(texture, device) returns usual and Layout(texture, device, shape) returns layout {
+    layout.tile == shape or identical(layout, usual)
+  }
+
+  if Layout(texture, device) returns usual and Layout(texture, device, shape) returns layout {
+    if layout.tile != shape {
+      // Each is the earliest of the smallest.
+      a = device.tile_shapes.find(usual.tile) else return
+      b = device.tile_shapes.find(layout.tile) else return
+      prove layout.size == usual.size
+      prove device.tile_shapes[..a + 1].has(layout.tile)
+      prove device.tile_shapes[..b + 1].has(usual.tile)
+      prove a == b
+      prove layout.tile == usual.tile
+      prove every number, level in layout.levels { identical(level, usual.levels[number]) }
+    }
+  }
+}
+
 // A write only changes bytes that its rectangle touches. So even where pixels share a block, it
 // can't spoil one that's outside.
 pub proof fn other_pixels_are_not_touched(layout: Layout, rect: Rect, pixel: Pixel, byte: Size) {
