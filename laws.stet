@@ -96,10 +96,8 @@ pub proof fn unused_preference_is_ignored(texture: Texture, device: Device, shap
       // Each is the earliest of the smallest.
       a = device.tile_shapes.find(usual.tile) else return
       b = device.tile_shapes.find(layout.tile) else return
-      prove layout.size == usual.size
       prove device.tile_shapes[..a + 1].has(layout.tile)
       prove device.tile_shapes[..b + 1].has(usual.tile)
-      prove a == b
       prove layout.tile == usual.tile
       prove every number, level in layout.levels { identical(level, usual.levels[number]) }
     }
