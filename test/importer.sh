@@ -45,7 +45,8 @@ fn main() {
   layout.write(edit memory, rect, picture)
   layout.read(memory, rect, edit picture, unknown)
   corner = Pixel { x: unknown, y: -unknown, layer: unknown, level: unknown }
-  layout.copy_to(memory, rect, layout, edit picture, corner)
+  other = Layout.new(texture, headset, preferred_tile: headset.tile_shapes.get(unknown))
+  layout.copy_to(memory, rect, other, edit picture, corner)
   layout.copy_within(edit memory, rect, corner)
   print_pages(layout, memory, rect.moved_to(corner))
   print_pages(layout, memory, rect)

@@ -112,6 +112,15 @@ fn check_direct_copies(layout: Layout, edit memory: [u8]) {
   verify(other_memory == expected, "a copy to another texture")
 }
 
+fn check_every_call(layout: Layout) {
+  var memory = List.filled(layout.size, u8(0))
+  check_update(layout, edit memory)
+  memory.fill(0)
+  fill_and_read_back(layout, edit memory)
+  check_addresses(layout, memory)
+  check_direct_copies(layout, edit memory)
+}
+
 fn main() {
   blocks = [
     Block { bytes: 1 },
@@ -122,12 +131,14 @@ fn main() {
   ]
 
   for block in blocks {
-    layout = Layout(Texture { width: 3661, height: 3199, block, layers: 2 }, headset)
-    var memory = List.filled(layout.size, u8(0))
-    check_update(layout, edit memory)
-    memory.fill(0)
-    fill_and_read_back(layout, edit memory)
-    check_addresses(layout, memory)
-    check_direct_copies(layout, edit memory)
+    check_every_call(Layout(Texture { width: 3661, height: 3199, block, layers: 2 }, headset))
+  }
+
+  // Every permitted shape pads this one to the same size.
+  texture = Texture { width: 4093, height: 2045, block: Block { bytes: 4 }, layers: 2, levels: 3 }
+  for shape in [TileShape { width: 16, height: 64 }, TileShape { width: 128, height: 32 }] {
+    layout = Layout(texture, headset, preferred_tile: shape)
+    verify(layout.tile == shape, "the preferred shape")
+    check_every_call(layout)
   }
 }
