@@ -3,6 +3,9 @@
 #
 # A program in this folder wouldn't do. An importer proves the claims that it needs again, and
 # takes less for granted than the package's own check does.
+#
+# It takes over a minute, so the gate leaves it out. Run `sh slow/importer.sh` from the package's
+# top after changing a call or a claim.
 set -e
 
 package=$(pwd)
