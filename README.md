@@ -25,7 +25,7 @@ demo/main.stet is a longer one. Build it with `stet build demo/main.stet -o tmp/
 
 | Call | What it does |
 |-|-|
-| `Layout(texture, device)` | Lays a texture out. Read the result's `size`, `tile` and `levels`. It fails if there are too many levels, if no shape is permitted, or if it needs over 2^56 bytes. |
+| `Layout(texture, device, preferred_tile)` | Lays a texture out. The preferred tile shape is optional. Read the result's `size`, `tile` and `levels`. It fails if there are too many levels, if no shape is permitted, or if it needs over 2^56 bytes. |
 | `offset_of(pixel)` | Returns the offset of the pixel's block, or none if there's no such pixel. |
 | `locate(offset)` | Returns the block's top left pixel and the byte within the block, or none for padding or an offset outside the memory. |
 | `write(edit memory, rect, picture, stride)` | Copies a picture into a rectangle. |
@@ -38,6 +38,26 @@ demo/main.stet is a longer one. Build it with `stet build demo/main.stet -o tmp/
 | `picture_bytes(rect)` | Returns the size of a rectangle's picture, with no gap between rows. |
 
 Coordinates count the pixels of their own level. A rectangle is refused unless it's inside that level, with each edge between blocks or at the level's edge. A picture is the rectangle's blocks in plain rows, which begin `stride` bytes apart. Leave the stride out if there's no gap between them.
+
+## A preferred tile shape
+If you know how a texture will be updated, name the shape that suits it, in blocks. A frame-time graph gets one new column each frame, so it wants tall tiles:
+
+```stet
+import gfx/miptile { Block, Layout, Rect, Texture, TileShape, headset }
+
+fn main() {
+  graph = Texture { width: 512, height: 256, block: Block { bytes: 4 }, levels: 1 }
+  layout = Layout(graph, headset, preferred_tile: TileShape { width: 16, height: 64 })
+
+  // With no preference the tiles are 64 by 64, and this column touches 16 pages.
+  column = Rect { x: 100, y: 0, width: 1, height: 256 }
+  Console.print("{layout.pages(column)}")  // [6, 38, 70, 102]
+}
+```
+
+**A preference only settles a tie.** It's used if it's one of the device's shapes, is permitted for the texture's blocks, and takes no more memory than any other permitted shape. Otherwise it's passed over with no error, and the texture is laid out as if you'd given none. Read `layout.tile` to see which shape you got. The graph wouldn't get its tall tiles if it were 200 pixels high, or had every level, since they'd need more padding than another shape.
+
+Two layouts of one texture with different tiles put its pixels in different places. So use a memory only with the layout that wrote it, and go from one to the other with `copy_to`.
 
 ## Direct copies
 `copy_within` and `copy_to` move pixels that are already tiled, with no picture in between. `corner` is the pixel where the rectangle's top left corner goes, with its layer and level. With the layout and memory above, this scrolls a panel up by a line of 16 pixels:
@@ -75,7 +95,7 @@ A refusal is a `CopyError`, and is the first of these that applies:
 | Rule | Meaning | `headset` |
 |-|-|-|
 | `page_bytes` | The size of a page | 4096 |
-| `tile_shapes` | Widths and heights in blocks, which are powers of two. The earliest wins a tie | 128x128, 128x64, 64x64, 128x32, 32x128, 64x32, 32x64, 32x32, 64x16, 16x64, 32x16, 16x32, 16x16, 32x8, 8x32 |
+| `tile_shapes` | Widths and heights in blocks, which are powers of two. The earliest wins a tie, unless the caller prefers another that ties | 128x128, 128x64, 64x64, 128x32, 32x128, 64x32, 32x64, 32x32, 64x16, 16x64, 32x16, 16x32, 16x16, 32x8, 8x32 |
 | `min_tile_bytes`, `max_tile_bytes` | A shape is permitted if its tile has a size in this range | 4096, 16,384 |
 | `tiny_level_bytes` | A level goes in the tail if one layer of it has at most this many bytes | 2048 |
 | `tail_alignment` | Each picture in the tail starts at a multiple of this, and is padded to one | 64 |
@@ -95,10 +115,11 @@ A copy goes a tile at a time, row by row, or in a single run where neither side 
 The times vary with the machine and its load, and so do their ratios. Writing an eye has been measured at from 1.0 to 1.85 times as long as a plain copy. bench/main.stet measures these, and is built as the demo is.
 
 ## What's proved
-For every texture, device, rectangle and buffer:
+For every texture, device, preferred shape, rectangle and buffer:
 
 **Layout**
-- The chosen shape is a permitted one, no permitted shape would take less memory, and the earliest wins a tie. A texture is refused only for the three reasons above.
+- The chosen shape is a permitted one, and no permitted shape would take less memory. A tie goes to the preferred shape if that's in it, and otherwise to the earliest. A texture is refused only for the three reasons above.
+- A preference never changes the size, which levels are in the tail, or whether and why a texture is refused. If it's passed over, the whole layout is the one that no preference gives.
 - Each level has the size and the start that "The layout" gives it. It's in the tail just when it's within the device's limit, and no tiled level comes after one that is.
 - Blocks are in the order given there, in tiles of the shape that the layout reports.
 
@@ -138,4 +159,4 @@ The proofs stop at these:
 - That a copy's runs are long: a row is only cut where its next block is somewhere else in memory, which for a direct copy may be on either side. That rows without gaps are then joined into one run is only timed, in bench/main.stet, as is that a direct copy beats reading and writing back.
 - That `headset` has the rules in the table above. The proofs hold for any device, so they wouldn't notice a change to it.
 
-The tests also check the proved rules another way, in case a claim has a mistake. They compare the package with a plain version that lists the owner of every byte (tests/model.tests), on small random textures and devices, copy rows of every size up to 2100 bytes, and move rectangles to every place in a small texture. test/large.stet runs the built package on textures of up to 250 MB, and test/past_4gb.stet on rectangles that lie past 4 GB in memory or in the picture.
+The tests also check the proved rules another way, in case a claim has a mistake. They compare the package with a plain version that lists the owner of every byte (tests/model.tests), on small random textures, devices and preferences, copy rows of every size up to 2100 bytes, and move rectangles to every place in a small texture. test/large.stet runs the built package on textures of up to 250 MB, and test/past_4gb.stet on rectangles that lie past 4 GB in memory or in the picture.
