@@ -118,39 +118,40 @@ The times vary with the machine and its load, and so do their ratios. Writing an
 For every texture, device, preferred shape, rectangle and buffer:
 
 **Layout**
-- The chosen shape is a permitted one, and no permitted shape would take less memory. A tie goes to the preferred shape if that's in it, and otherwise to the earliest. A texture is refused only for the three reasons above.
+- The chosen shape is a permitted one, and no permitted shape would take less memory. If several shapes tie, the preferred one wins if it's among them, and otherwise the earliest in the device's list.
+- A texture is refused just when it has too many levels, has no permitted shape, or needs over 2^56 bytes. The error is the first of those that applies.
 - A preference never changes the size, which levels are in the tail, or whether and why a texture is refused. If it's passed over, the whole layout is the one that no preference gives.
 - Each level has the size and the start that "The layout" gives it. It's in the tail just when it's within the device's limit, and no tiled level comes after one that is.
 - Blocks are in the order given there, in tiles of the shape that the layout reports.
 
 **Addresses**
 - Every pixel of every layer and level has an offset, and its whole block is inside the memory. No two blocks share a byte.
-- Each byte of a block leads back to that block, and whatever `locate` finds leads back to its offset.
+- Given any byte of a block, `locate` finds that block and that byte. Given padding or an offset outside the memory, it finds none.
 
 **Writing and reading**
 - A `write` puts each block of the picture at its pixels' offset, and changes no other byte: no pixel outside the rectangle, no padding, and nothing after the texture.
 - A `read` fetches each block of the rectangle, and changes nothing between the picture's rows or after them.
-- Either is refused only if its rectangle is, or if the memory, the picture or the stride is too short. It then changes nothing.
+- A `write` or a `read` is refused just when its rectangle is outside the level or cuts a block, or the memory, the picture or the stride is too short. It then changes nothing.
 - `whole` covers just the pixels of its layer and level, and `picture_bytes` is the size of a rectangle's blocks.
 
 **Direct copies**
 - Afterward, each block of the destination holds all the bytes that the matching block of the source held before, even where they overlap.
 - No other byte changes: no pixel outside the destination, no padding, and nothing after the texture.
 - A copy is refused just when one of the errors in "Direct copies" applies, and gives the first that does. It then changes nothing.
-- Neither form allocates any memory.
+- Neither `copy_within` nor `copy_to` allocates memory itself. But if the two memories that you give `copy_to` overlap, Stet first copies the whole source memory, with no warning. So for two textures in one buffer, pass parts that are apart, as in `buffer[..n]` and `edit buffer[n..]`.
 
 **Pages**
 - `pages` lists a page just when it holds a byte of one of the rectangle's blocks, so it has every page that a `write` or a direct copy to that rectangle changes. They're in rising order, each once, and inside the memory.
 
 **Errors**
-- A refusal's error names something that's really wrong. For a texture, it's the first of the three reasons that applies. A `write` or a `read` only blames a buffer or the stride if its rectangle is accepted.
+- A refusal's error names something that's really wrong. A `write` or a `read` only blames a buffer or the stride if its rectangle is accepted.
 
 No call can panic, and laying out, copying and listing pages always come to an end. So your own program can say `must not panic` and `must terminate`, as the one in slow/importer.sh does.
 
 The claims are at the top of each public function and in laws.stet, and their terms are in rules.stet, rect_rules.stet and direct_rules.stet. The files named for lemmas only hold steps, so you needn't read them to know what's proved.
 
 The proofs stop at these:
-- They start from values that fit their types. A width of 0, or a tile's side that isn't a power of two, is caught by a check in your own code as you build the value, which panics if it gets as far as running.
+- They start from values that fit their types. A width of 0, a negative stride, or a tile's side that isn't a power of two (even in a preferred shape) panics in your own code, as you build the value. So check numbers that come from outside first.
 - They assume that memory doesn't run out. `pages` needs 8 bytes for each page that it lists, and time for each tile that the rectangle crosses, so limit the size of a texture that comes from outside.
 - They count pages from the start of your memory. Nothing checks that it begins on a page boundary, or that it was written with the same layout.
 - They say what a call's buffers hold afterward, and nothing about its speed or how long its runs are.
