@@ -138,7 +138,7 @@ For every texture, device, preferred shape, rectangle and buffer:
 - Afterward, each block of the destination holds all the bytes that the matching block of the source held before, even where they overlap.
 - No other byte changes: no pixel outside the destination, no padding, and nothing after the texture.
 - A copy is refused just when one of the errors in "Direct copies" applies, and gives the first that does. It then changes nothing.
-- Neither `copy_within` nor `copy_to` allocates memory itself. But if the two memories that you give `copy_to` overlap, Stet first copies the whole source memory, with no warning. So for two textures in one buffer, pass parts that are apart, as in `buffer[..n]` and `edit buffer[n..]`.
+- Neither `copy_within` nor `copy_to` allocates memory itself.
 
 **Pages**
 - `pages` lists a page just when it holds a byte of one of the rectangle's blocks, so it has every page that a `write` or a direct copy to that rectangle changes. They're in rising order, each once, and inside the memory.

@@ -3,6 +3,10 @@
 // A picture has just the rectangle's blocks, in rows that begin `stride` bytes apart. With no
 // stride, there's no gap between rows. Everything is checked first, so a call that fails changes
 // nothing.
+//
+// The buffer that a call reads is marked `take`. That only takes the slice, so the caller keeps its
+// bytes. Without it, Stet would silently copy the whole buffer whenever it might overlap the one
+// that's edited. With it, such a call doesn't build.
 
 part of miptile
 
@@ -31,7 +35,7 @@ pub fn Layout.picture_bytes(self, rect: Rect) -> Size fails RectError {
 }
 
 // Copies a picture into a rectangle of the texture.
-pub fn Layout.write(self, edit memory: [u8], rect: Rect, picture: [u8], stride: Size? = none)
+pub fn Layout.write(self, edit memory: [u8], rect: Rect, take picture: [u8], stride: Size? = none)
     fails RectError | BufferError {
   claim succeeds == @can_copy(rect, memory.size, picture.size, stride)
   claim if fails RectError(error) { @has_rect_fault(rect, error) }
@@ -78,7 +82,7 @@ pub fn Layout.write(self, edit memory: [u8], rect: Rect, picture: [u8], stride: 
 }
 
 // Copies a rectangle of the texture out to a picture.
-pub fn Layout.read(self, memory: [u8], rect: Rect, edit picture: [u8], stride: Size? = none)
+pub fn Layout.read(self, take memory: [u8], rect: Rect, edit picture: [u8], stride: Size? = none)
     fails RectError | BufferError {
   claim succeeds == @can_copy(rect, memory.size, picture.size, stride)
   claim if fails RectError(error) { @has_rect_fault(rect, error) }

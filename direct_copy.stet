@@ -28,17 +28,18 @@ CopyError is Shown {
   }
 }
 
-// Copies a rectangle to another texture, where its top left corner goes to `corner`.
+// Copies a rectangle to another texture, where its top left corner goes to `corner`. `take`
+// keeps Stet from copying the source's memory, as copying.stet explains.
 pub fn Layout.copy_to(
   self,
-  memory: [u8],
+  take memory: [u8],
   rect: Rect,
   to_layout: Layout,
   edit to_memory: [u8],
   corner: Pixel,
 ) fails CopyError {
   spec to_rect = destination_of(rect, corner)
-  spec refusal = @refusal_to(memory.size, rect, to_layout, to_memory.size, to_rect)
+  spec refusal = @refusal_to((old memory).size, rect, to_layout, to_memory.size, to_rect)
 
   claim if fails error { refusal == error } else { refusal is none }
   claim if fails { to_memory == old to_memory }
