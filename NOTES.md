@@ -13,7 +13,7 @@
 6. After a direct copy, every block of the destination holds what the matching block of the source held before it, even where they overlap.
 7. A direct copy changes no byte outside the destination rectangle, padding included, and a refused copy changes nothing.
 8. A texture that's laid out with no preference has every byte where it was before preferences were added.
-9. A write, a read or a direct copy never silently takes time or spare memory that grows with its buffers and not with its rectangle. A call whose two buffers might overlap doesn't build, unless the caller writes `copy`.
+9. A write, a read or a direct copy never silently takes time or spare memory that grows with its buffers and not with its rectangle. A call whose two buffers might overlap doesn't build, unless the caller writes `copy`. The package can't stop a copy that the caller's own code makes on the way to the call, and README.md lists those.
 
 ## Other rules
 - The tile shape is chosen once for the whole texture, and not for each level.

@@ -84,6 +84,99 @@ A refusal is a `CopyError`, and is the first of these that applies:
 | `short_source_memory`, and then `short_destination_memory` | That memory of a `copy_to` is smaller than its layout's size. |
 | `short_memory` | The one memory of a `copy_within` is. |
 
+## Buffers that share a list or an allocation
+`write`, `read` and `copy_to` each read one buffer and edit another, and Stet has to see that the two are apart. It can for separate variables, separate fields, and constant indexes such as `memories[0]` and `memories[1]`. If it can't, your program doesn't build, and the error is `edit-overlap`. That goes for `memories[from]` with `edit memories[to]`, even if those variables are just set to 0 and 1, and for all of `buffer` with `edit buffer[n..]`. The ways below cost only what the rectangle costs.
+
+**In a list,** take hold of both entries with `edit_two`, which a Map has too. It panics if the numbers are equal, so use `copy_within` for that.
+
+```stet
+import gfx/miptile { Block, Layout, Pixel, Rect, Texture, headset }
+
+type Image { layout: Layout, memory: List<u8> }
+
+fn copy_glyph(edit images: [Image], from: Int, to: Int, glyph: Rect, corner: Pixel) {
+  if from == to {
+    images[to].layout.copy_within(edit images[to].memory, glyph, corner)
+  } else {
+    images.edit_two(from, to, (source, target) => {
+      source.layout.copy_to(source.memory, glyph, target.layout, edit target.memory, corner)
+    })
+  }
+}
+
+fn main() {
+  texture = Texture { width: 4096, height: 4096, block: Block { bytes: 4 }, levels: 1 }
+  layout = Layout(texture, headset)
+  glyph = Rect { x: 0, y: 0, width: 16, height: 16 }
+  corner = Pixel { x: 32, y: 0 }
+
+  var images = List.filled_by(2, n => Image { layout, memory: List.filled(layout.size, u8(n + 1)) })
+  copy_glyph(edit images, 0, 1, glyph, corner)
+  Console.print("{images[1].memory.count(byte => byte == 1)}")  // 1024
+
+  // It's the same for a list of plain memories and pictures.
+  var buffers = List.filled_by(3, n => List.filled(layout.size, u8(n + 1)))
+  buffers.edit_two(0, 1, (source, target) => {
+    layout.copy_to(source, glyph, layout, edit target, corner)
+  })
+
+  buffers.edit_two(1, 2, (memory, picture) => layout.write(edit memory, glyph, picture))
+  buffers.edit_two(0, 2, (memory, picture) => layout.read(memory, glyph, edit picture))
+  ones = buffers.map(buffer => buffer.count(byte => byte == 1))
+  Console.print("{ones}")  // [67108864, 1024, 1024]
+}
+```
+
+**In one buffer,** cut both parts at the same place, in the call itself.
+
+```stet
+import gfx/miptile { Block, Layout, Pixel, Rect, Texture, headset }
+
+// Copies between two memories that begin at these offsets, in either order.
+fn copy_between(layout: Layout, edit buffer: [u8], from: Int, to: Int, rect: Rect, corner: Pixel) {
+  if from < to {
+    layout.copy_to(buffer[..to][from..], rect, layout, edit buffer[to..], corner)
+  } else {
+    layout.copy_to(buffer[from..], rect, layout, edit buffer[..from][to..], corner)
+  }
+}
+
+fn main() {
+  texture = Texture { width: 4096, height: 4096, block: Block { bytes: 4 }, levels: 1 }
+  layout = Layout(texture, headset)
+  half = layout.size
+  var buffer = List.filled(2 * half, u8(1))
+  buffer[half..].fill(2)
+
+  pixel = Rect { x: 100, y: 70, width: 1, height: 1 }
+  layout.copy_to(buffer[..half], pixel, layout, edit buffer[half..], Pixel { x: 100, y: 70 })
+  Console.print("{buffer[68_175_504]}")  // 1
+
+  // Here the second half is a picture.
+  layout.read(buffer[..half], pixel, edit buffer[half..])
+  layout.write(edit buffer[..half], pixel, buffer[half..])
+  Console.print("{buffer[half]}")  // 1
+
+  row = Rect { x: 0, y: 1, width: 16, height: 1 }
+  copy_between(layout, edit buffer, half, 0, row, Pixel { x: 0, y: 0 })
+  Console.print("{buffer[0]}")  // 2
+}
+```
+
+**To ask for a spare copy,** write `copy` before the buffer that's read, as in `layout.write(edit buffers[to], glyph, copy buffers[from][..1024])`. That costs as much as you copy, so it suits a small picture.
+
+### What can still be slow
+The package can't mend or refuse a copy that your own code makes on the way to the call. These all build, and can copy a whole buffer each time with no warning. They affect `write`'s picture, and the source memory of `read` and `copy_to`.
+
+| Your code | What to write instead |
+|-|-|
+| Names the source first, as in `source = memories[from]` or `source = images[from]`, with or without `var`, and then edits the same list or buffer in the call | Use `edit_two`, or cut the buffer in the call. |
+| Passes both buffers through a function of your own, as in `blit(memories[from], edit memories[to])` | Declare its parameter as `take source: [u8]`, as this package does. Such a call is then refused too, and you still keep the buffer. |
+| Passes the records that hold them, as in `images[to].draw(images[from])` | Make that call inside `edit_two`. |
+| Gets the source from a function that returns it as a `List<u8>` | Pass the buffer itself, or return a `[u8]`. |
+
+`stet check --copies` shows where your program makes such copies. `copy_within` has just one buffer, so it isn't affected.
+
 ## The layout
 - A **block** can have any width, height and size, such as `Block { width: 6, height: 5, bytes: 16 }`.
 - Each **level** is half as wide and high as the last, rounded down but at least 1. Levels are stored from the largest to the smallest, each with its layers one after another.
@@ -158,6 +251,7 @@ The proofs stop at these:
 
 ## What's only tested
 - That a copy's runs are long: a row is only cut where its next block is somewhere else in memory, which for a direct copy may be on either side. That rows without gaps are then joined into one run is only timed, in bench/main.stet, as is that a direct copy beats reading and writing back.
+- That a call's buffers aren't copied on the way in. test/no_hidden_copy.sh tries each call with many ways of holding them, and test/shared_buffers.stet times the quick ways with buffers of 64 MB.
 - That `headset` has the rules in the table above. The proofs hold for any device, so they wouldn't notice a change to it.
 
 The tests also check the proved rules another way, in case a claim has a mistake. They compare the package with a plain version that lists the owner of every byte (tests/model.tests), on small random textures, devices and preferences, copy rows of every size up to 2100 bytes, and move rectangles to every place in a small texture. test/large.stet runs the built package on textures of up to 250 MB, and test/past_4gb.stet on rectangles that lie past 4 GB in memory or in the picture.

@@ -85,6 +85,7 @@ try lent 'if i < j { @first } else { @list[0] }' '@second'
 try lent 'List.filled(i, u8(0))' '@second'
 try lent from to '@list.edit_two(i, j, (from, to) => CALL)'
 try lent from.memory to.memory '@images.edit_two(i, j, (from, to) => CALL)'
+try lent from to '@map.edit_two(i, j, (from, to) => CALL)'
 try lent from to '@first.edit_split(i, (from, to) => CALL)'
 
 # The caller may ask for a copy, which isn't marked as an automatic one.

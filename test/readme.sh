@@ -1,0 +1,22 @@
+#!/bin/sh
+# Runs each whole program in README.md as it's shown there. It has to print what the comments on its
+# `Console.print` lines say, and make no hidden copy of a buffer.
+set -e
+. test/support/app.sh
+
+awk -v folder="$folder" '
+  /^```/ { example = /^```stet/ ? folder "/example_" NR : ""; next }
+  example { print > example }
+' "$package/README.md"
+
+for example in $(grep -l '^fn main' "$folder"/example_*); do
+  echo "the example at line ${example##*_}"
+  cp "$example" src/main.stet
+  stet build -o program
+  ./program > printed
+  sed -n 's|^ *Console\.print(.*)  // ||p' src/main.stet | diff - printed
+
+  # A layout is small, whatever the size of its texture.
+  stet check src/main.stet --copies > copies 2>&1
+  if sed 's/‹copy› layout//g' copies | grep '‹copy›'; then exit 1; fi
+done
