@@ -19,8 +19,8 @@ done
 
 # Prints `lent`, `copied` or `refused` for a statement, or else what stopped the compiler.
 outcome() {
-  cat > src/main.stet <<END
-import gfx/miptile { Layout, Pixel, Rect }
+  cat > main.stet <<END
+import miptile { Layout, Pixel, Rect }
 
 type Image { memory: List<u8>, picture: List<u8> }
 
@@ -42,7 +42,7 @@ fn Buffers.call(edit self, layout: Layout, rect: Rect, corner: Pixel, i: Int, j:
 
 fn main() {}
 END
-  if stet check src/main.stet --copies > printed 2>&1; then
+  if stet check main.stet --copies > printed 2>&1; then
     if grep -q '‹copy›' printed; then echo copied; else echo lent; fi
   elif grep -q 'error: edit-overlap' printed; then
     echo refused

@@ -8,8 +8,8 @@ status=0
 
 # Takes a line that makes the buffers, and a call that uses them.
 try() {
-  cat > src/main.stet <<END
-import gfx/miptile { Block, Layout, Pixel, Rect, Texture, headset }
+  cat > main.stet <<END
+import miptile { Block, Layout, Pixel, Rect, Texture, headset }
 
 type Image { layout: Layout, memory: List<u8> }
 
@@ -28,7 +28,7 @@ fn main() {
   }
 }
 END
-  if stet build -o program > printed 2>&1; then
+  if stet build main.stet -o program > printed 2>&1; then
     ./program > printed 2>&1 && return
   elif grep -q 'error: edit-overlap' printed; then
     return

@@ -1,6 +1,6 @@
 #!/bin/sh
-# Runs each whole program in README.md as it's shown there. It has to print what the comments on its
-# `Console.print` lines say, and make no hidden copy of a buffer.
+# Runs each whole program in README.md as it's shown there, apart from the import's scope. It has to
+# print what the comments on its `Console.print` lines say, and make no hidden copy of a buffer.
 set -e
 . test/support/app.sh
 
@@ -11,12 +11,12 @@ awk -v folder="$folder" '
 
 for example in $(grep -l '^fn main' "$folder"/example_*); do
   echo "the example at line ${example##*_}"
-  cp "$example" src/main.stet
-  stet build -o program
+  sed 's|^import gfx/miptile|import miptile|' "$example" > main.stet
+  stet build main.stet -o program
   ./program > printed
-  sed -n 's|^ *Console\.print(.*)  // ||p' src/main.stet | diff - printed
+  sed -n 's|^ *Console\.print(.*)  // ||p' main.stet | diff - printed
 
   # A layout is small, whatever the size of its texture.
-  stet check src/main.stet --copies > copies 2>&1
+  stet check main.stet --copies > copies 2>&1
   if sed 's/‹copy› layout//g' copies | grep '‹copy›'; then exit 1; fi
 done

@@ -1,9 +1,12 @@
-# A script sources this to move into a new, empty program that has added the package, as a user's
-# would. $package is then the package's folder. The program is removed when the script ends.
+# A script sources this to move into an empty folder, where a program can `import miptile` and sees
+# what a user would. $package is then the package's folder.
+#
+# It's a subfolder of a temporary copy of the package. `stet add` would first prove the whole
+# package again, which is slow, so only importer.sh does that.
 
 package=$(pwd)
 folder=$(mktemp -d)
 trap 'rm -rf "$folder"' EXIT
-stet new "$folder/app" tool empty > "$folder/log" 2>&1 || { cat "$folder/log"; exit 1; }
+cp "$package"/*.stet "$folder"
+mkdir "$folder/app"
 cd "$folder/app"
-stet add "$package" gfx/miptile > "$folder/log" 2>&1 || { cat "$folder/log"; exit 1; }
