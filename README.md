@@ -239,7 +239,7 @@ For every texture, device, preferred shape, rectangle and buffer:
 **Errors**
 - A refusal's error names something that's really wrong. A `write` or a `read` only blames a buffer or the stride if its rectangle is accepted.
 
-No call can panic, and laying out, copying and listing pages always come to an end. So your own program can say `must not panic` and `must terminate`, as the one in slow/importer.sh does.
+No call can panic, and laying out, copying and listing pages always come to an end. So your own program can say `must not panic` and `must terminate`, as the one in test/importer.sh does.
 
 The claims are at the top of each public function and in laws.stet, and their terms are in rules.stet, rect_rules.stet and direct_rules.stet. The files named for lemmas only hold steps, so you needn't read them to know what's proved.
 

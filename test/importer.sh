@@ -4,8 +4,8 @@
 # A program in this folder wouldn't do. An importer proves the claims that it needs again, and
 # takes less for granted than the package's own check does.
 #
-# It takes over a minute, so the gate leaves it out. Run `sh slow/importer.sh` from the package's
-# top after changing a call or a claim.
+# Most of its time goes to `stet add`, which proves the whole package whatever the program calls. So
+# cutting the program into parts wouldn't help. Keep it in test/, since nothing else checks this.
 set -e
 
 package=$(pwd)
