@@ -1,8 +1,9 @@
 # Notes
 
 ## Open questions about the spec
-1. Should a preferred tile shape be used even where it takes more memory? Its ticket doesn't say, and all its cases tie for the least. SPEC.md says that the smallest permitted shape is chosen (rule 5), so for now a preference only settles a tie. The ticket's graph gets its 16 by 64 with one level, but not with every level, nor at 512 by 200. Using it anyway would need SPEC.md and rule 5 changed.
-2. Should a preference that can't be used be an error? For now it isn't, even if the device doesn't permit the shape, so that one program can run on several devices. A caller can tell by reading the layout's `tile`.
+1. Is it right to refuse the few quick calls that the compiler can't tell from slow ones? The ticket on shared buffers asks both that no call is silently slow, and that every quick way still builds. Where those clash, the first wins (rule 9), so these are refused:
+   - A small picture in the same list as the memory, picked as the program runs. Its hidden copy is small. `copy buffers[from]` or `edit_two` builds.
+   - Calls whose hidden copy only an optimized build would leave out: indexes in local variables that are set to 0 and 1, `lists[i][0]` with `edit lists[j][1]`, entries found by a place function, and two `if`s that swap a front and a back buffer. For those, write the numbers or a `const`, use `edit_two`, or put the call in each branch.
 
 ## Rules that must always hold
 1. No two pixel blocks share a byte, even at odd sizes or with a preferred tile shape, and every block lies inside the texture's memory.
@@ -22,7 +23,7 @@
 - Every call refuses a rectangle that cuts a block, even one that could safely round it out to whole blocks.
 - An empty rectangle is checked like any other: it has to be inside its level and on the block grid, and a copy still needs the whole memory and a stride as long as its row. If it's accepted, it copies nothing and touches no page.
 - A list of pages has no limit, so a whole texture of 4 TB gives a list of 8 GB.
-- Memory and pictures may be longer than they need to be. The extra bytes are left alone.
+- Memory and pictures may be longer than they need to be. The extra bytes are left alone. With no stride, a picture has no gap between rows, however long it is.
 - A direct copy goes between any layers and levels, of one texture or of two whose blocks have the same width, height and bytes. Nothing is scaled, clipped or converted.
 - A direct copy's two rectangles are each checked in their own level. So a block that a level's edge cuts short can only go where the destination's edge cuts it equally short, and all its bytes are copied.
 - A direct copy's error is the first of these that applies: the blocks differ, the source is outside or cuts a block, the destination is outside or cuts a block, the source's memory is short, the destination's memory is short. Within one texture there's just one memory to be short.
