@@ -1,4 +1,4 @@
-import miptile { Block, Layout, Location, Pixel, Texture, headset }
+import miptile { Block, Layout, Location, Pixel, Texture, TileShape, headset }
 import random
 
 import ./model { level_sizes, model_of }
@@ -74,6 +74,19 @@ test offset_in_two_eyes {
 test "nothing is found outside the memory" {
   layout = two_eyes()
   expect layout.locate(each(Int.min_value(), -1, layout.size, Int.max_value())) is none
+}
+
+test "a block of 6 by 5 pixels is found in the tail, and the padding after it isn't" {
+  block = Block { width: 6, height: 5, bytes: 16 }
+  layout = Layout(Texture { width: 100, height: 60, block, layers: 2 }, headset)
+  expect layout.tile == TileShape { width: 16, height: 16 } and layout.size == 20_480
+  expect layout.levels.find_where(level => level.is_in_tail) == 1
+  expect layout.levels[1].start == 16_384
+
+  pixel = Pixel { x: 13, y: 11, layer: 1, level: 2 }
+  expect layout.offset_of(pixel) == 18_624
+  expect layout.locate(18_639) == Location { pixel: Pixel { ..pixel, x: 12, y: 10 }, byte: 15 }
+  expect layout.locate(18_672) is none
 }
 
 test "the last pixel of the largest texture has the last bytes" {

@@ -171,3 +171,53 @@ test "a copy crosses tiles of each of the headset's shapes, with every size of b
     }
   }
 }
+
+// Writes and then reads the rectangle (x, 0, 8, height) of a texture that takes 16,384 bytes.
+// Returns the error that both give, and expects no change unless there are rows to move.
+fn first_fault(
+  x: Int,
+  height: Int,
+  memory_size: Size,
+  picture_size: Size,
+  stride: Size?,
+) -> Fault? {
+  layout = Layout(Texture { width: 64, height: 64, block: Block { bytes: 4 }, levels: 1 }, headset)
+  expect layout.size == 16_384
+
+  rect = Rect { x, y: 0, width: 8, height }
+  (zeros, ones) = (List.filled(memory_size, u8(0)), List.filled(picture_size, u8(1)))
+  var memory = copy zeros, picture = copy ones
+  fault = fault_of(() => layout.write(edit memory, rect, ones, stride))
+  expect fault_of(() => layout.read(zeros, rect, edit picture, stride)) == fault
+
+  moved_bytes = if fault is none { 32 * height } else { 0 }
+  expect memory.count(byte => byte != 0) == moved_bytes
+  expect picture.count(byte => byte != 1) == moved_bytes
+  fault
+}
+
+type Fault = rect(RectError) | buffer(BufferError)
+
+fn fault_of(call: fn() fails RectError | BufferError) -> Fault? {
+  call() catch failure {
+    return match failure {
+      RectError(error) => :rect(error)
+      BufferError(error) => :buffer(error)
+    }
+  }
+
+  none
+}
+
+// The rectangle is blamed first, then the memory, the stride and the picture, even if it's empty.
+test first_fault {
+  60, 2, 16_383, 10, 31 => :rect(:outside)
+  0, 2, 16_383, 10, 31  => :buffer(:short_memory)
+  0, 2, 16_384, 10, 31  => :buffer(:short_stride)
+  0, 2, 16_384, 10, 32  => :buffer(:short_picture)
+  0, 2, 16_384, 64, 32  => none
+  0, 0, 16_384, 0, 31   => :buffer(:short_stride)
+  0, 0, 16_384, 0, 32   => none
+  0, 0, 16_384, 0, none => none
+  0, 0, 16_383, 0, none => :buffer(:short_memory)
+}

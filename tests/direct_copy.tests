@@ -210,6 +210,28 @@ test "a cursor is mirrored to the other eye, in the pages that are listed for it
   expect layout.pages(cursor.moved_to(corner)) == changed_pages
 }
 
+test "a panel scrolls up by a line, and its last line stays as it was" {
+  texture = Texture { width: 1832, height: 1920, block: Block { bytes: 4 }, layers: 2 }
+  layout = Layout(texture, headset)
+  text = Rect { x: 400, y: 216, width: 800, height: 584, layer: 1 }
+  var memory = List.filled(layout.size, u8(0))
+  layout.write(edit memory, text, List.filled_by(584 * 3200, at => u8(1 + at / 3200 % 250)))
+
+  corner = Pixel { x: 400, y: 200, layer: 1 }
+  layout.copy_within(edit memory, text, corner)
+  for (y, value) in [(199, 0), (200, 1), (216, 17), (783, 84), (784, 69), (799, 84), (800, 0)] {
+    offset = layout.offset_of(Pixel { ..corner, y }) else panic("it's in the picture")
+    expect memory[offset..][..4].all(byte => byte == value)
+  }
+
+  for level in layout.levels {
+    expect memory[level.start..][..level.layer_bytes] == List.filled(level.layer_bytes, u8(0))
+  }
+
+  pages = layout.pages(text.moved_to(corner))
+  expect pages.size == 500 and pages.first() == 3820 and pages.last() == 4904
+}
+
 fn a_after_copy(rect: Rect, corner: Pixel) -> List<u8> {
   var memory = memory_a()
   texture_a().copy_within(edit memory, rect, corner)
@@ -233,6 +255,12 @@ test "a picture scrolls down and to the left" {
 test "a picture scrolls up and to the right" {
   memory = a_after_copy(Rect { x: 0, y: 5, width: 199, height: 195 }, Pixel { x: 1, y: 0 })
   expect pixels_in_a(memory, [(1, 0), (128, 31), (199, 194), (199, 195)]) == [15, 235, 42, 31]
+}
+
+test "a picture scrolls up and to the left" {
+  memory = a_after_copy(Rect { x: 10, y: 5, width: 190, height: 195 }, Pixel { x: 0, y: 0 })
+  expect pixels_in_a(memory, [(0, 0), (127, 31), (128, 32), (189, 194), (190, 194)])
+    == [25, 245, 249, 43, 19]
 }
 
 test "a copy goes from tiles to the tail, and leaves its padding alone" {

@@ -57,6 +57,13 @@ test pages_of_columns {
   5, 0   => []
 }
 
+test "larger pages round the size up, and a cursor touches fewer of them" {
+  eyes = Texture { width: 1832, height: 1920, block: Block { bytes: 4 }, layers: 2 }
+  layout = Layout(eyes, Device { ..headset, page_bytes: 16_384 })
+  expect layout.tile == TileShape { width: 16, height: 64 } and layout.size == 37_978_112
+  expect layout.pages(Rect { x: 500, y: 300, width: 24, height: 24, layer: 1 }) == [985, 1014]
+}
+
 test "a rectangle that can't be updated has no list" {
   block = Block { width: 4, height: 4, bytes: 8 }
   layout = Layout(Texture { width: 8, height: 8, block }, headset)
