@@ -23,7 +23,7 @@ spec fn copied_byte(
 
 spec fn Area.written_byte(
   self,
-  done: Done,
+  done: Progress,
   before: [u8],
   picture: [u8],
   stride: Int,
@@ -36,7 +36,7 @@ spec fn Area.written_byte(
 // Whether memory has the part of the picture that's done, and is otherwise as it was before.
 spec fn Area.is_written(
   self,
-  done: Done,
+  done: Progress,
   memory: [u8],
   before: [u8],
   picture: [u8],
@@ -109,7 +109,7 @@ proof fn patch_is_written(
   stride: Size,
 ) {
   require area.has_patch(patch),
-    area.is_written(patch.done_before(), before, first, picture, stride)
+    area.is_written(patch.progress_before(forward), before, first, picture, stride)
   require patch.is_copied(
     after,
     before,
@@ -119,10 +119,11 @@ proof fn patch_is_written(
     patch.rows_from_top * stride + patch.bytes_from_left,
     stride,
   )
-  claim area.is_written(patch.done_after(), after, first, picture, stride)
+  claim area.is_written(patch.progress_after(forward), after, first, picture, stride)
 
   prove every offset in 0..after.size {
-    after[offset] == area.written_byte(patch.done_after(), first, picture, stride, offset)
+    after[offset]
+      == area.written_byte(patch.progress_after(forward), first, picture, stride, offset)
   } by {
     rows_in_memory(area, patch, offset)
     at = offset - patch.offset
@@ -174,13 +175,7 @@ proof fn rect_is_written(
   stride: Size?,
 ) {
   require area.is_of(layout, rect), area.layer_end() <= memory.size
-  require area.is_written(
-    area.above(area.bottom),
-    memory,
-    before,
-    picture,
-    layout.picture_stride(rect, stride),
-  )
+  require area.is_written(all_done(), memory, before, picture, layout.picture_stride(rect, stride))
   claim layout.matches(memory, rect, picture, stride)
   claim every offset in 0..memory.size {
     layout.touches(rect, offset) or memory[offset] == before[offset]
@@ -201,7 +196,14 @@ proof fn rect_is_written(
   pixels_match(layout, rect, area, memory, picture, stride)
 }
 
-spec fn Area.read_byte(self, done: Done, before: [u8], memory: [u8], stride: Int, at: Int) -> u8? {
+spec fn Area.read_byte(
+  self,
+  done: Progress,
+  before: [u8],
+  memory: [u8],
+  stride: Int,
+  at: Int,
+) -> u8? {
   if is_in_rows(at, stride, @height(), @width()) and done.has(at % stride, at / stride) {
     memory.get(@offset_at(at % stride, at / stride))
   } else {
@@ -212,7 +214,7 @@ spec fn Area.read_byte(self, done: Done, before: [u8], memory: [u8], stride: Int
 // Whether the picture has the part of the area that's done, and is otherwise as it was before.
 spec fn Area.is_read(
   self,
-  done: Done,
+  done: Progress,
   picture: [u8],
   before: [u8],
   memory: [u8],
@@ -245,7 +247,7 @@ proof fn patch_is_read(
   stride: Size,
 ) {
   require area.has_patch(patch), area.width() <= stride, after.size <= 1 << 56
-  require area.is_read(patch.done_before(), before, first, memory, stride)
+  require area.is_read(patch.progress_before(forward), before, first, memory, stride)
   require patch.is_copied(
     after,
     before,
@@ -255,11 +257,11 @@ proof fn patch_is_read(
     patch.offset,
     patch.stride,
   )
-  claim area.is_read(patch.done_after(), after, first, memory, stride)
+  claim area.is_read(patch.progress_after(forward), after, first, memory, stride)
 
   start = patch.rows_from_top * stride + patch.bytes_from_left
   prove every at in 0..after.size {
-    after[at] == area.read_byte(patch.done_after(), first, memory, stride, at)
+    after[at] == area.read_byte(patch.progress_after(forward), first, memory, stride, at)
   } by {
     rows_in_picture(patch, stride, at)
     in_patch = at - start
@@ -294,7 +296,7 @@ proof fn rect_is_read(
   spec step = layout.picture_stride(rect, stride)
 
   require area.is_of(layout, rect), rows_fit(area.height(), area.width(), step, picture.size)
-  require area.is_read(area.above(area.bottom), picture, before, memory, step)
+  require area.is_read(all_done(), picture, before, memory, step)
 
   claim layout.matches(memory, rect, picture, stride)
 

@@ -57,12 +57,18 @@ pub fn Layout.write(self, edit memory: [u8], rect: Rect, take picture: [u8], str
   picture_stride = area.checked_stride(stride, picture.size)
   for rows in area.row_spans() {
     invariant area.top <= _rest.at <= _rest.end == area.bottom
-    invariant area.is_written(area.above(_rest.at), memory, old memory, picture, picture_stride)
+    invariant area.is_written(
+      area.at_row(forward, _rest.at),
+      memory,
+      old memory,
+      picture,
+      picture_stride,
+    )
 
     for columns in area.column_spans() {
       invariant area.left <= _rest.at <= _rest.end == area.right
       invariant area.is_written(
-        area.left_of(rows, _rest.at),
+        area.at_column(forward, rows, _rest.at),
         memory,
         old memory,
         picture,
@@ -104,12 +110,18 @@ pub fn Layout.read(self, take memory: [u8], rect: Rect, edit picture: [u8], stri
   picture_stride = area.checked_stride(stride, picture.size)
   for rows in area.row_spans() {
     invariant area.top <= _rest.at <= _rest.end == area.bottom
-    invariant area.is_read(area.above(_rest.at), picture, old picture, memory, picture_stride)
+    invariant area.is_read(
+      area.at_row(forward, _rest.at),
+      picture,
+      old picture,
+      memory,
+      picture_stride,
+    )
 
     for columns in area.column_spans() {
       invariant area.left <= _rest.at <= _rest.end == area.right
       invariant area.is_read(
-        area.left_of(rows, _rest.at),
+        area.at_column(forward, rows, _rest.at),
         picture,
         old picture,
         memory,

@@ -94,7 +94,7 @@ pub fn Layout.copy_within(self, edit memory: [u8], rect: Rect, corner: Pixel) fa
 }
 
 fn copy_area(edit memory: [u8], to: Area, source: [u8], from: Area) {
-  spec heading = Heading { is_up: false, is_left: false }
+  spec heading = forward
   spec first = old memory
 
   proved require to.is_like(from)
@@ -106,14 +106,14 @@ fn copy_area(edit memory: [u8], to: Area, source: [u8], from: Area) {
   var row_cuts = PairedCuts(from.row_spans(), to.row_spans())
   while row_cuts.next() is some(rows) {
     invariant row_cuts.is_rest_of(from.row_spans(), to.row_spans(), false)
-    invariant to.has_received(to.at_row(heading, row_cuts), memory, first, from, source)
+    invariant to.has_received(to.at_row(heading, row_cuts.edge()), memory, first, from, source)
     decreases row_cuts.length()
 
     var column_cuts = PairedCuts(from.column_spans(), to.column_spans())
     while column_cuts.next() is some(columns) {
       invariant column_cuts.is_rest_of(from.column_spans(), to.column_spans(), false)
       invariant to.has_received(
-        to.at_column(heading, rows, column_cuts),
+        to.at_column(heading, rows.to, column_cuts.edge()),
         memory,
         first,
         from,
@@ -153,14 +153,14 @@ fn move_area(edit memory: [u8], to: Area, from: Area) {
   var row_cuts = PairedCuts(from.row_spans(), to.row_spans(), to.top > from.top)
   while row_cuts.next() is some(rows) {
     invariant row_cuts.is_rest_of(from.row_spans(), to.row_spans(), heading.is_up)
-    invariant to.has_received(to.at_row(heading, row_cuts), memory, first, from, first)
+    invariant to.has_received(to.at_row(heading, row_cuts.edge()), memory, first, from, first)
     decreases row_cuts.length()
 
     var column_cuts = PairedCuts(from.column_spans(), to.column_spans(), to.left > from.left)
     while column_cuts.next() is some(columns) {
       invariant column_cuts.is_rest_of(from.column_spans(), to.column_spans(), heading.is_left)
       invariant to.has_received(
-        to.at_column(heading, rows, column_cuts),
+        to.at_column(heading, rows.to, column_cuts.edge()),
         memory,
         first,
         from,

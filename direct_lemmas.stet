@@ -1,7 +1,7 @@
 // The steps that show what a direct copy moves, and what it leaves alone.
 //
 // As in copy_lemmas.stet, the loops say what every byte of the destination's memory is, given how
-// much of the area is done. But here the walk may go either way along each side.
+// much of the area is done.
 
 part of miptile
 
@@ -51,43 +51,6 @@ spec fn PairedCuts.length(self) -> Int { @to.end - @to.at }
 // The destination's row or column that a walk has got to.
 spec fn PairedCuts.edge(self) -> Int {
   if @is_backward { @to.end } else { @to.at }
-}
-
-// Which way a walk goes.
-spec data Heading { is_up: Bool, is_left: Bool }
-
-// How far a walk has got: all the rows that it met before those from `top` to `bottom`, and in
-// those, the bytes that it met before `edge`.
-spec data Progress { heading: Heading, top: Int, bottom: Int, edge: Int }
-
-spec fn Progress.has(self, x: Int, y: Int) -> Bool {
-  if y < @top { return not @heading.is_up }
-  if y >= @bottom { return @heading.is_up }
-  if @heading.is_left { x >= @edge } else { x < @edge }
-}
-
-spec fn Area.at_row(self, heading: Heading, rows: PairedCuts) -> Progress {
-  Progress { heading, top: rows.edge() - @top, bottom: rows.edge() - @top, edge: 0 }
-}
-
-spec fn Area.at_column(self, heading: Heading, rows: PairedSpans, columns: PairedCuts) -> Progress {
-  edge = (columns.edge() - @left) * @block_bytes
-  Progress { heading, top: rows.to.start - @top, bottom: rows.to.end - @top, edge }
-}
-
-// A walk upward ends above row 0.
-spec fn all_done() -> Progress {
-  Progress { heading: Heading { is_up: true, is_left: false }, top: 0, bottom: 0, edge: 0 }
-}
-
-spec fn Patch.progress_before(self, heading: Heading) -> Progress {
-  edge = if heading.is_left { @bytes_from_left + @row_bytes } else { Int(@bytes_from_left) }
-  Progress { heading, top: @rows_from_top, bottom: @rows_from_top + @rows, edge }
-}
-
-spec fn Patch.progress_after(self, heading: Heading) -> Progress {
-  edge = if heading.is_left { Int(@bytes_from_left) } else { @bytes_from_left + @row_bytes }
-  Progress { ..@progress_before(heading), edge }
 }
 
 spec fn Area.received_byte(

@@ -12,4 +12,5 @@ part texture, device, layout, address, rect, copying, direct_copy, pages
 
 // These are only for proofs.
 part rules, rect_rules, direct_rules, laws
-part lemmas, rect_lemmas, patch_lemmas, copy_lemmas, direct_lemmas, overlap_lemmas, page_lemmas
+part lemmas, rect_lemmas, patch_lemmas, walk_lemmas
+part copy_lemmas, direct_lemmas, overlap_lemmas, page_lemmas

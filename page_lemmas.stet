@@ -74,7 +74,7 @@ proof fn is_past_cut(span: Span, step: Count, at: Int) {
 proof fn rest_comes_later(area: Area, rows: Span, columns: Span, x: Int, y: Int) {
   require area.has_spans(rows, columns),
     area.has(x, y),
-    not area.left_of(rows, columns.end).has(x, y)
+    not area.at_column(forward, rows, columns.end).has(x, y)
   require rows.is_whole(area.level.row_step(), area.bottom),
     columns.is_whole(area.level.column_step(), area.right)
 
@@ -102,7 +102,7 @@ proof fn rest_comes_later(area: Area, rows: Span, columns: Span, x: Int, y: Int)
 }
 
 // Whether the list has the page of each byte that's done, and can go on to the page of any other.
-spec fn Area.is_listed(self, done: Done, pages: [Size], page_bytes: Count) -> Bool {
+spec fn Area.is_listed(self, done: Progress, pages: [Size], page_bytes: Count) -> Bool {
   every y in 0..@height() {
     every x in 0..@width() {
       is_page_listed(done.has(x, y), pages, @offset_at(x, y) / page_bytes)
@@ -115,7 +115,7 @@ spec fn is_page_listed(is_done: Bool, pages: [Size], page: Int) -> Bool {
 }
 
 proof fn patch_can_be_listed(area: Area, patch: Patch, pages: [Size], page_bytes: Count) {
-  require area.has_patch(patch), area.is_listed(patch.done_before(), pages, page_bytes)
+  require area.has_patch(patch), area.is_listed(patch.progress_before(forward), pages, page_bytes)
   claim ends_by(pages, patch.offset / page_bytes)
 
   patch_agrees(area, patch, patch.bytes_from_left, patch.rows_from_top)
@@ -141,16 +141,16 @@ proof fn patch_is_listed(
 ) {
   require area.has_spans(rows, columns),
     area.has_patch(patch),
-    patch.done_after() == area.left_of(rows, columns.end)
+    patch.progress_after(forward) == area.at_column(forward, rows, columns.end)
   require rows.is_whole(area.level.row_step(), area.bottom),
     columns.is_whole(area.level.column_step(), area.right)
-  require area.is_listed(patch.done_before(), before, page_bytes)
+  require area.is_listed(patch.progress_before(forward), before, page_bytes)
   require ends_by(after, (patch.end() - 1) / page_bytes)
   require every page: Size {
     after.has(page) == (before.has(page) or patch.is_on(patch.rows, page, page_bytes))
   }
 
-  claim area.is_listed(patch.done_after(), after, page_bytes)
+  claim area.is_listed(patch.progress_after(forward), after, page_bytes)
 
   (last_x, last_y) =
     (patch.bytes_from_left + patch.row_bytes - 1, patch.rows_from_top + patch.rows - 1)
@@ -158,12 +158,16 @@ proof fn patch_is_listed(
   offset_is_in_layer(area, last_x, last_y)
   prove every y in 0..area.height() {
     every x in 0..area.width() {
-      is_page_listed(patch.done_after().has(x, y), after, area.offset_at(x, y) / page_bytes)
+      is_page_listed(
+        patch.progress_after(forward).has(x, y),
+        after,
+        area.offset_at(x, y) / page_bytes,
+      )
     }
   } by {
     if patch.has(x, y) {
       byte_is_on_its_page(area, patch, x, y, page_bytes)
-    } else if not patch.done_after().has(x, y) {
+    } else if not patch.progress_after(forward).has(x, y) {
       rest_comes_later(area, rows, columns, x, y)
       pages_rise(patch.end() - 1, area.offset_at(x, y), page_bytes)
     }
@@ -193,7 +197,7 @@ proof fn page_is_touched(layout: Layout, rect: Rect, area: Area, patch: Patch, p
 proof fn touched_page_is_listed(layout: Layout, rect: Rect, area: Area, pages: [Size], page: Size) {
   spec page_bytes = layout.page_bytes
 
-  require area.is_of(layout, rect), area.is_listed(area.above(area.bottom), pages, page_bytes)
+  require area.is_of(layout, rect), area.is_listed(all_done(), pages, page_bytes)
 
   claim if layout.touches_page(rect, page) { pages.has(page) }
 

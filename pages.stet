@@ -19,7 +19,8 @@ pub fn Layout.pages(self, rect: Rect) -> List<Size> fails RectError {
   var pages = List<Size>()
   for rows in area.row_spans() {
     invariant area.top <= _rest.at <= _rest.end == area.bottom
-    invariant is_rising(pages) and area.is_listed(area.above(_rest.at), pages, @page_bytes)
+    invariant is_rising(pages)
+      and area.is_listed(area.at_row(forward, _rest.at), pages, @page_bytes)
     invariant every page: Size {
       if pages.has(page) { @touches_page(rect, page) }
     }
@@ -27,7 +28,7 @@ pub fn Layout.pages(self, rect: Rect) -> List<Size> fails RectError {
     for columns in area.column_spans() {
       invariant area.left <= _rest.at <= _rest.end == area.right
       invariant is_rising(pages)
-        and area.is_listed(area.left_of(rows, _rest.at), pages, @page_bytes)
+        and area.is_listed(area.at_column(forward, rows, _rest.at), pages, @page_bytes)
 
       patch = area.patch(rows, columns)
       spec before = pages

@@ -65,26 +65,6 @@ spec fn Area.agrees_with(self, patch: Patch) -> Bool {
   }
 }
 
-// How far a walk has got: all the rows above `top`, and the first `left` bytes of those from there
-// down to `bottom`.
-spec data Done { top: Int, bottom: Int, left: Int }
-
-spec fn Done.has(self, x: Int, y: Int) -> Bool { y < @top or (y < @bottom and x < @left) }
-
-spec fn Area.above(self, row: Int) -> Done { Done { top: row - @top, bottom: row - @top, left: 0 } }
-
-spec fn Area.left_of(self, rows: Span, column: Int) -> Done {
-  Done { top: rows.start - @top, bottom: rows.end - @top, left: (column - @left) * @block_bytes }
-}
-
-spec fn Patch.done_before(self) -> Done {
-  Done { top: @rows_from_top, bottom: @rows_from_top + @rows, left: @bytes_from_left }
-}
-
-spec fn Patch.done_after(self) -> Done {
-  Done { ..@done_before(), left: @bytes_from_left + @row_bytes }
-}
-
 proof fn patch_agrees(area: Area, patch: Patch, x: Int, y: Int) {
   require area.has_patch(patch), patch.has(x, y)
   claim area.has(x, y) and area.offset_at(x, y) == patch.offset_at(x, y)

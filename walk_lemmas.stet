@@ -1,0 +1,46 @@
+// The terms that every walk's loops use to say how far they've got.
+//
+// A walk takes an area's spans of rows in turn, and in each of those its spans of columns. Only a
+// copy within one memory ever goes up or to the left.
+
+part of miptile
+
+data Heading { is_up: Bool, is_left: Bool }
+
+// Down and to the right.
+const forward = Heading { is_up: false, is_left: false }
+
+// How far a walk has got: all the rows that it met before those from `top` to `bottom`, and in
+// those, the bytes that it met before `edge`. These count from the area's top left corner.
+spec data Progress { heading: Heading, top: Int, bottom: Int, edge: Int }
+
+spec fn Progress.has(self, x: Int, y: Int) -> Bool {
+  if y < @top { return not @heading.is_up }
+  if y >= @bottom { return @heading.is_up }
+  if @heading.is_left { x >= @edge } else { x < @edge }
+}
+
+// A walk upward ends above row 0.
+spec fn all_done() -> Progress {
+  Progress { heading: Heading { is_up: true, is_left: false }, top: 0, bottom: 0, edge: 0 }
+}
+
+// These two take the level's own rows and columns, as a walk's cuts have them.
+spec fn Area.at_row(self, heading: Heading, row: Int) -> Progress {
+  Progress { heading, top: row - @top, bottom: row - @top, edge: 0 }
+}
+
+spec fn Area.at_column(self, heading: Heading, rows: Span, column: Int) -> Progress {
+  edge = (column - @left) * @block_bytes
+  Progress { heading, top: rows.start - @top, bottom: rows.end - @top, edge }
+}
+
+spec fn Patch.progress_before(self, heading: Heading) -> Progress {
+  edge = if heading.is_left { @bytes_from_left + @row_bytes } else { Int(@bytes_from_left) }
+  Progress { heading, top: @rows_from_top, bottom: @rows_from_top + @rows, edge }
+}
+
+spec fn Patch.progress_after(self, heading: Heading) -> Progress {
+  edge = if heading.is_left { Int(@bytes_from_left) } else { @bytes_from_left + @row_bytes }
+  Progress { ..@progress_before(heading), edge }
+}
