@@ -5,22 +5,6 @@
 
 part of miptile
 
-// What a copy of some rows leaves at a position.
-spec fn copied_byte(
-  before: [u8],
-  to_stride: Int,
-  from: [u8],
-  from_stride: Int,
-  rows: Int,
-  size: Int,
-  at: Int,
-) -> u8? {
-  opaque
-
-  if not is_in_rows(at, to_stride, rows, size) { return before.get(at) }
-  from.get(at / to_stride * from_stride + at % to_stride)
-}
-
 spec fn Area.written_byte(
   self,
   done: Progress,
@@ -70,64 +54,25 @@ proof fn rows_in_memory(area: Area, patch: Patch, offset: Int) {
   }
 }
 
-// Whether `after` is `before` with a patch's rows copied, from `from_start` in `from` to
-// `to_start`.
-spec fn Patch.is_copied(
-  self,
-  after: [u8],
-  before: [u8],
-  to_start: Int,
-  to_stride: Int,
-  from: [u8],
-  from_start: Int,
-  from_stride: Int,
-) -> Bool {
-  after.size == before.size
-    and 0 <= to_start <= after.size
-    and 0 <= from_start <= from.size
-    and after[..to_start] == before[..to_start]
-    and every at in 0..after.size - to_start {
-      after[to_start..][at] == copied_byte(
-        before[to_start..],
-        to_stride,
-        from[from_start..],
-        from_stride,
-        @rows,
-        @row_bytes,
-        at,
-      )
-    }
-}
-
 proof fn patch_is_written(
   area: Area,
-  patch: Patch,
+  to: Patch,
+  from: Patch,
   after: [u8],
   before: [u8],
   first: [u8],
   picture: [u8],
-  stride: Size,
 ) {
-  require area.has_patch(patch),
-    area.is_written(patch.progress_before(forward), before, first, picture, stride)
-  require patch.is_copied(
-    after,
-    before,
-    patch.offset,
-    patch.stride,
-    picture,
-    patch.rows_from_top * stride + patch.bytes_from_left,
-    stride,
-  )
-  claim area.is_written(patch.progress_after(forward), after, first, picture, stride)
+  require area.has_patch(to), from.is_picture_of(to), to.has_received(after, before, from, picture)
+  require area.is_written(to.progress_before(forward), before, first, picture, from.stride)
+  claim area.is_written(to.progress_after(forward), after, first, picture, from.stride)
 
   prove every offset in 0..after.size {
     after[offset]
-      == area.written_byte(patch.progress_after(forward), first, picture, stride, offset)
+      == area.written_byte(to.progress_after(forward), first, picture, from.stride, offset)
   } by {
-    rows_in_memory(area, patch, offset)
-    at = offset - patch.offset
-    if at < 0 { prove after[..patch.offset][offset] == before[offset] }
+    rows_in_memory(area, to, offset)
+    prove after[offset] == to.received_byte(before, from, picture, offset)
   }
 }
 
@@ -228,7 +173,7 @@ spec fn Area.is_read(
 proof fn rows_in_picture(patch: Patch, stride: Count, at: Size) {
   require patch.bytes_from_left + patch.row_bytes <= stride
 
-  spec in_patch = at - (patch.rows_from_top * stride + patch.bytes_from_left)
+  spec in_patch = at - patch.picture_offset(stride)
   claim is_in_rows(in_patch, stride, patch.rows, patch.row_bytes)
     == patch.has(at % stride, at / stride)
   claim if patch.has(at % stride, at / stride) {
@@ -239,47 +184,28 @@ proof fn rows_in_picture(patch: Patch, stride: Count, at: Size) {
 
 proof fn patch_is_read(
   area: Area,
-  patch: Patch,
+  to: Patch,
+  from: Patch,
   after: [u8],
   before: [u8],
   first: [u8],
   memory: [u8],
-  stride: Size,
 ) {
-  require area.has_patch(patch), area.width() <= stride, after.size <= 1 << 56
-  require area.is_read(patch.progress_before(forward), before, first, memory, stride)
-  require patch.is_copied(
-    after,
-    before,
-    patch.rows_from_top * stride + patch.bytes_from_left,
-    stride,
-    memory,
-    patch.offset,
-    patch.stride,
-  )
-  claim area.is_read(patch.progress_after(forward), after, first, memory, stride)
+  require area.has_patch(from), to.is_picture_of(from), to.has_received(after, before, from, memory)
+  require area.width() <= to.stride, after.size <= 1 << 56
+  require area.is_read(from.progress_before(forward), before, first, memory, to.stride)
+  claim area.is_read(from.progress_after(forward), after, first, memory, to.stride)
 
-  start = patch.rows_from_top * stride + patch.bytes_from_left
   prove every at in 0..after.size {
-    after[at] == area.read_byte(patch.progress_after(forward), first, memory, stride, at)
+    after[at] == area.read_byte(from.progress_after(forward), first, memory, to.stride, at)
   } by {
-    rows_in_picture(patch, stride, at)
-    in_patch = at - start
-    if in_patch >= 0 {
-      prove after[start..][in_patch] == copied_byte(
-        before[start..],
-        stride,
-        memory[patch.offset..],
-        patch.stride,
-        patch.rows,
-        patch.row_bytes,
-        in_patch,
-      )
-      if is_in_rows(in_patch, stride, patch.rows, patch.row_bytes) {
-        patch_agrees(area, patch, at % stride, at / stride)
-        prove area.offset_at(at % stride, at / stride)
-          == patch.offset + in_patch / stride * patch.stride + in_patch % stride
-      }
+    rows_in_picture(from, to.stride, at)
+    prove after[at] == to.received_byte(before, from, memory, at)
+    in_patch = at - to.offset
+    if is_in_rows(in_patch, to.stride, to.rows, to.row_bytes) {
+      patch_agrees(area, from, at % to.stride, at / to.stride)
+      prove area.offset_at(at % to.stride, at / to.stride)
+        == from.offset + in_patch / to.stride * from.stride + in_patch % to.stride
     }
   }
 }

@@ -77,10 +77,10 @@ pub fn Layout.write(self, edit memory: [u8], rect: Rect, take picture: [u8], str
 
       patch = area.patch(rows, columns)
       proof patch_is_in_picture(area, patch, picture_stride, picture.size)
-      in_picture = picture[patch.picture_offset(picture_stride)..]
+      in_picture = patch.in_picture(picture_stride)
       spec before = memory
-      copy_rows(edit memory[patch.offset..], patch.stride, in_picture, picture_stride, patch)
-      proof patch_is_written(area, patch, memory, before, old memory, picture, picture_stride)
+      copy_patch(edit memory, patch, picture, in_picture)
+      proof patch_is_written(area, patch, in_picture, memory, before, old memory, picture)
     }
   }
 
@@ -130,10 +130,10 @@ pub fn Layout.read(self, take memory: [u8], rect: Rect, edit picture: [u8], stri
 
       patch = area.patch(rows, columns)
       proof patch_is_in_picture(area, patch, picture_stride, picture.size)
-      at = patch.picture_offset(picture_stride)
+      in_picture = patch.in_picture(picture_stride)
       spec before = picture
-      copy_rows(edit picture[at..], picture_stride, memory[patch.offset..], patch.stride, patch)
-      proof patch_is_read(area, patch, picture, before, old picture, memory, picture_stride)
+      copy_patch(edit picture, in_picture, memory, patch)
+      proof patch_is_read(area, in_picture, patch, picture, before, old picture, memory)
     }
   }
 
@@ -159,29 +159,39 @@ fn Area.checked_stride(self, given: Size?, picture_size: Size) -> Size fails Buf
   stride
 }
 
-fn Patch.picture_offset(self, picture_stride: Size) -> Size {
-  @rows_from_top * picture_stride + @bytes_from_left
+// Returns the same part of the area, as it lies in the area's picture.
+inline fn Patch.in_picture(self, stride: Size) -> Patch {
+  proved require @picture_offset(stride) <= 1 << 56
+  claim result.is_picture_of(self) and result.stride == stride
+
+  Patch { ..self, offset: @rows_from_top * stride + @bytes_from_left, stride }
 }
 
-// Copies a patch's rows, as a single run if neither side has gaps between them.
-simd fn copy_rows(edit to: [u8], to_stride: Size, from: [u8], from_stride: Size, patch: Patch) {
-  proved require patch.rows >= 1 and patch.row_bytes >= 1
-  proved require rows_fit(patch.rows, patch.row_bytes, to_stride, to.size)
-  proved require rows_fit(patch.rows, patch.row_bytes, from_stride, from.size)
-  claim every at in 0..to.size {
-    to[at] == copied_byte(old to, to_stride, from, from_stride, patch.rows, patch.row_bytes, at)
-  }
-
+// Copies one patch's rows to another's, in another buffer.
+inline fn copy_patch(edit to_buffer: [u8], to: Patch, from_buffer: [u8], from: Patch) {
+  proved require to.is_like(from) and to.fits_in(to_buffer.size) and from.fits_in(from_buffer.size)
+  claim to.has_received(to_buffer, old to_buffer, from, from_buffer)
   claim never panics
 
-  size = patch.row_bytes
+  source = from_buffer[from.offset..]
+  copy_rows(edit to_buffer[to.offset..], to.stride, source, from.stride, to.rows, to.row_bytes)
+}
+
+// It's a single run if neither side has gaps between its rows.
+simd fn copy_rows(
+  edit to: [u8],
+  to_stride: Size,
+  from: [u8],
+  from_stride: Size,
+  rows: Size,
+  size: Size,
+) {
   if to_stride == size and from_stride == size {
-    to[..patch.rows * size].copy_from(from[..patch.rows * size])
+    to[..rows * size].copy_from(from[..rows * size])
     return
   }
 
   // A row of a known size is a few vector moves, where any other is a call.
-  rows = patch.rows
   match size {
     32 => copy_each_row(edit to, to_stride, from, from_stride, rows, 32)
     64 => copy_each_row(edit to, to_stride, from, from_stride, rows, 64)
@@ -199,15 +209,6 @@ inline fn copy_each_row(
   rows: Size,
   size: Size,
 ) {
-  proved require size >= 1
-  proved require rows_fit(rows, size, to_stride, to.size)
-    and rows_fit(rows, size, from_stride, from.size)
-  claim every at in 0..to.size {
-    to[at] == copied_byte(old to, to_stride, from, from_stride, rows, size, at)
-  }
-
-  claim never panics
-
   for row in 0..rows {
     to[row * to_stride..][..size].copy_from(from[row * from_stride..][..size])
   }

@@ -125,14 +125,7 @@ fn copy_area(edit memory: [u8], to: Area, source: [u8], from: Area) {
       target = to.patch(rows.to, columns.to)
       proof columns_are_alike(from, to, columns)
       spec before = memory
-      copy_rows(
-        edit memory[target.offset..],
-        target.stride,
-        source[patch.offset..],
-        patch.stride,
-        target,
-      )
-      proof rows_are_received(target, memory, before, patch, source)
+      copy_patch(edit memory, target, source, patch)
       proof patch_is_received(to, target, heading, memory, before, first, from, patch, source)
     }
   }

@@ -12,14 +12,6 @@ spec fn Area.is_like(self, other: Area) -> Bool {
     and @bottom - @top == other.bottom - other.top
 }
 
-// Whether two patches are the same part of their own areas.
-spec fn Patch.is_like(self, other: Patch) -> Bool {
-  @bytes_from_left == other.bytes_from_left
-    and @rows_from_top == other.rows_from_top
-    and @row_bytes == other.row_bytes
-    and @rows == other.rows
-}
-
 // Whether a span is one that these cuts may give.
 spec fn Cuts.has(self, span: Span) -> Bool {
   @at <= span.start and span.end <= @end and span.is_uncut(@step)
@@ -83,21 +75,6 @@ spec fn Area.has_received(
   }
 }
 
-// What a copy of another patch's rows to this one's leaves at an offset.
-spec fn Patch.received_byte(self, before: [u8], from: Patch, source: [u8], offset: Int) -> u8? {
-  opaque
-
-  at = offset - @offset
-  if not is_in_rows(at, @stride, @rows, @row_bytes) { return before.get(offset) }
-  source.get(from.offset + at / @stride * from.stride + at % @stride)
-}
-
-spec fn Patch.has_received(self, after: [u8], before: [u8], from: Patch, source: [u8]) -> Bool {
-  after.size == before.size and every offset in 0..after.size {
-    after[offset] == @received_byte(before, from, source, offset)
-  }
-}
-
 proof fn areas_are_alike(
   layout: Layout,
   rect: Rect,
@@ -126,12 +103,6 @@ proof fn columns_are_alike(from: Area, to: Area, columns: PairedSpans) {
     == (columns.to.start - to.left) * to.block_bytes
   claim (columns.from.end - from.left) * from.block_bytes
     == (columns.to.end - to.left) * to.block_bytes
-}
-
-// This restates what `copy_rows` does in terms of whole memories.
-proof fn rows_are_received(to: Patch, after: [u8], before: [u8], from: Patch, source: [u8]) {
-  require to.is_copied(after, before, to.offset, to.stride, source, from.offset, from.stride)
-  claim to.has_received(after, before, from, source)
 }
 
 proof fn patch_is_received(

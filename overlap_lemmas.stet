@@ -14,9 +14,8 @@ spec fn Area.is_apart_from(self, other: Area) -> Bool {
 // spaced in both, then the right order is enough, and otherwise they have to be apart.
 spec fn can_move(to: Patch, from: Patch, size: Int) -> Bool {
   to.is_like(from)
-    and to.rows >= 1
-    and 1 <= to.row_bytes <= min(to.stride, from.stride)
-    and max(to.end(), from.end()) <= size
+    and to.fits_in(size)
+    and from.fits_in(size)
     and (to.stride == from.stride or to.end() <= from.offset or from.end() <= to.offset)
 }
 

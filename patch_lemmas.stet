@@ -45,13 +45,49 @@ spec fn Patch.offset_at(self, x: Int, y: Int) -> Int {
 
 spec fn Patch.end(self) -> Int { @offset + (@rows - 1) * @stride + @row_bytes }
 
+// Whether a patch has rows, which don't overlap, and end within `size` bytes.
+spec fn Patch.fits_in(self, size: Int) -> Bool {
+  1 <= @rows and 1 <= @row_bytes <= @stride and @end() <= size
+}
+
+// Where a patch begins in its area's picture.
+spec fn Patch.picture_offset(self, stride: Int) -> Int {
+  @rows_from_top * stride + @bytes_from_left
+}
+
+// Whether two patches are the same part of their own areas.
+spec fn Patch.is_like(self, other: Patch) -> Bool {
+  @bytes_from_left == other.bytes_from_left
+    and @rows_from_top == other.rows_from_top
+    and @row_bytes == other.row_bytes
+    and @rows == other.rows
+}
+
+// Whether this patch is where the other's bytes are in the picture.
+spec fn Patch.is_picture_of(self, other: Patch) -> Bool {
+  @is_like(other) and @offset == other.picture_offset(@stride)
+}
+
+// What a copy of another patch's rows to this one's leaves at an offset.
+spec fn Patch.received_byte(self, before: [u8], from: Patch, source: [u8], offset: Int) -> u8? {
+  opaque
+
+  at = offset - @offset
+  if not is_in_rows(at, @stride, @rows, @row_bytes) { return before.get(offset) }
+  source.get(from.offset + at / @stride * from.stride + at % @stride)
+}
+
+spec fn Patch.has_received(self, after: [u8], before: [u8], from: Patch, source: [u8]) -> Bool {
+  after.size == before.size and every offset in 0..after.size {
+    after[offset] == @received_byte(before, from, source, offset)
+  }
+}
+
 // Whether a patch is a part of the area, and puts each of its bytes where the area does.
 spec fn Area.has_patch(self, patch: Patch) -> Bool {
-  1 <= patch.rows
-    and 1 <= patch.row_bytes <= patch.stride
+  patch.fits_in(@layer_end())
     and patch.bytes_from_left + patch.row_bytes <= @width()
     and patch.rows_from_top + patch.rows <= @height()
-    and patch.end() <= @layer_end()
     and @agrees_with(patch)
 }
 
@@ -133,7 +169,7 @@ proof fn patch_fits(area: Area, rows: Span, columns: Span) {
 proof fn patch_is_in_picture(area: Area, patch: Patch, stride: Size, size: Size) {
   require area.has_patch(patch), rows_fit(area.height(), area.width(), stride, size)
 
-  spec start = patch.rows_from_top * stride + patch.bytes_from_left
+  spec start = patch.picture_offset(stride)
   claim 0 <= patch.rows_from_top * stride and start <= size
   claim rows_fit(patch.rows, patch.row_bytes, stride, size - start)
 }
