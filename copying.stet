@@ -166,50 +166,3 @@ inline fn Patch.in_picture(self, stride: Size) -> Patch {
 
   Patch { ..self, offset: @rows_from_top * stride + @bytes_from_left, stride }
 }
-
-// Copies one patch's rows to another's, in another buffer.
-inline fn copy_patch(edit to_buffer: [u8], to: Patch, from_buffer: [u8], from: Patch) {
-  proved require to.is_like(from) and to.fits_in(to_buffer.size) and from.fits_in(from_buffer.size)
-  claim to.has_received(to_buffer, old to_buffer, from, from_buffer)
-  claim never panics
-
-  source = from_buffer[from.offset..]
-  copy_rows(edit to_buffer[to.offset..], to.stride, source, from.stride, to.rows, to.row_bytes)
-}
-
-// It's a single run if neither side has gaps between its rows.
-simd fn copy_rows(
-  edit to: [u8],
-  to_stride: Size,
-  from: [u8],
-  from_stride: Size,
-  rows: Size,
-  size: Size,
-) {
-  if to_stride == size and from_stride == size {
-    to[..rows * size].copy_from(from[..rows * size])
-    return
-  }
-
-  // A row of a known size is a few vector moves, where any other is a call.
-  match size {
-    32 => copy_each_row(edit to, to_stride, from, from_stride, rows, 32)
-    64 => copy_each_row(edit to, to_stride, from, from_stride, rows, 64)
-    96 => copy_each_row(edit to, to_stride, from, from_stride, rows, 96)
-    128 => copy_each_row(edit to, to_stride, from, from_stride, rows, 128)
-    else => copy_each_row(edit to, to_stride, from, from_stride, rows, size)
-  }
-}
-
-inline fn copy_each_row(
-  edit to: [u8],
-  to_stride: Size,
-  from: [u8],
-  from_stride: Size,
-  rows: Size,
-  size: Size,
-) {
-  for row in 0..rows {
-    to[row * to_stride..][..size].copy_from(from[row * from_stride..][..size])
-  }
-}

@@ -172,86 +172,3 @@ fn move_area(edit memory: [u8], to: Area, from: Area) {
     }
   }
 }
-
-// Copies one patch's rows to another's, which may overlap them. It's a single run if neither has
-// gaps between them.
-simd fn move_rows(edit memory: [u8], to: Patch, from: Patch) {
-  proved require can_move(to, from, memory.size)
-  claim to.has_received(memory, old memory, from, old memory)
-  claim never panics
-
-  size = to.row_bytes
-  if to.stride == size and from.stride == size {
-    memory.copy_items(from.offset, to.offset, to.rows * size)
-    return
-  }
-
-  for done in 0..to.rows {
-    invariant are_rows_moved(to, from, done, memory, old memory)
-
-    row = if to.offset > from.offset { to.rows - 1 - done } else { done }
-    memory.copy_items(from.offset + row * from.stride, to.offset + row * to.stride, size)
-  }
-}
-
-// The same rows, or the same columns, of a copy's source and its destination.
-type PairedSpans { from: Span, to: Span }
-
-// The spans that two ranges of one length are cut into, wherever either of them has a cut.
-type PairedCuts { from: Cuts, to: Cuts, is_backward: Bool }
-  claim @from.end - @from.at == @to.end - @to.at
-
-inline fn PairedCuts.new(from: Cuts, to: Cuts, is_backward: Bool = false) -> PairedCuts {
-  proved require from.end - from.at == to.end - to.at
-
-  PairedCuts { from, to, is_backward }
-}
-
-PairedCuts is Iterator {
-  inline fn next(edit self) -> PairedSpans? {
-    claim @is_backward == old @is_backward
-    claim if result is some(spans) {
-      @from.follows(old @from, spans.from, @is_backward)
-        and @to.follows(old @to, spans.to, @is_backward)
-    } else {
-      @from == old @from and @to == old @to and @to.at >= @to.end
-    }
-
-    if @from.at >= @from.end { return none }
-    if @is_backward {
-      length = min(@from.last_length(), @to.last_length())
-      PairedSpans { from: @from.take_last(length), to: @to.take_last(length) }
-    } else {
-      length = min(@from.first_length(), @to.first_length())
-      PairedSpans { from: @from.take_first(length), to: @to.take_first(length) }
-    }
-  }
-}
-
-inline fn Cuts.first_length(self) -> Count {
-  proved require @at < @end
-
-  min(@step - (@at & (@step - 1)), @end - @at)
-}
-
-inline fn Cuts.last_length(self) -> Count {
-  proved require @at < @end
-
-  min(((@end - 1) & (@step - 1)) + 1, @end - @at)
-}
-
-inline fn Cuts.take_first(edit self, length: Count) -> Span {
-  proved require length <= @end - @at and length <= @step - @at % @step
-  claim @follows(old self, result, false) and result.end - result.start == length
-
-  @at += length
-  Span { start: @at - length, end: @at }
-}
-
-inline fn Cuts.take_last(edit self, length: Count) -> Span {
-  proved require length <= @end - @at and length <= (@end - 1) % @step + 1
-  claim @follows(old self, result, true) and result.end - result.start == length
-
-  @end -= length
-  Span { start: @end, end: @end + length }
-}

@@ -8,7 +8,7 @@ pub module
 
 must not panic
 
-part texture, device, layout, address, rect, copying, direct_copy, pages
+part texture, device, layout, address, rect, walk, rows, copying, direct_copy, pages
 
 // These are only for proofs.
 part rules, rect_rules, direct_rules, laws

@@ -2,11 +2,6 @@
 
 part of miptile
 
-// Whether no multiple of `step` cuts a span, which isn't empty.
-spec fn Span.is_uncut(self, step: Count) -> Bool {
-  @start < @end and @start / step == (@end - 1) / step
-}
-
 // This stands in for `is_plain`, since an importer's proofs don't assume that ordinary code returns
 // when a spec function calls it.
 spec fn Level.has_plain_rows(self) -> Bool { @tile.height == 1 or @tile.width == @pitch }

@@ -44,3 +44,41 @@ spec fn Patch.progress_after(self, heading: Heading) -> Progress {
   edge = if heading.is_left { Int(@bytes_from_left) } else { @bytes_from_left + @row_bytes }
   Progress { ..@progress_before(heading), edge }
 }
+
+// Whether no multiple of `step` cuts a span, which isn't empty.
+spec fn Span.is_uncut(self, step: Count) -> Bool {
+  @start < @end and @start / step == (@end - 1) / step
+}
+
+// Whether a span is one that these cuts may give.
+spec fn Cuts.has(self, span: Span) -> Bool {
+  @at <= span.start and span.end <= @end and span.is_uncut(@step)
+}
+
+// Whether these are the cuts that are left once a span is taken from one end of `before`.
+spec fn Cuts.follows(self, before: Cuts, span: Span, is_backward: Bool) -> Bool {
+  before.has(span)
+    and @step == before.step
+    and if is_backward {
+      @at == before.at and @end == span.start and span.end == before.end
+    } else {
+      span.start == before.at and @at == span.end and @end == before.end
+    }
+}
+
+// Whether these cuts are what's left of a walk over `from` and `to`.
+spec fn PairedCuts.is_rest_of(self, from: Cuts, to: Cuts, is_backward: Bool) -> Bool {
+  @is_backward == is_backward
+    and @from.step == from.step
+    and @to.step == to.step
+    and @from.at - from.at == @to.at - to.at
+    and to.at <= @to.at <= @to.end <= to.end
+    and if is_backward { @to.at == to.at } else { @to.end == to.end }
+}
+
+spec fn PairedCuts.length(self) -> Int { @to.end - @to.at }
+
+// The destination's row or column that a walk has got to.
+spec fn PairedCuts.edge(self) -> Int {
+  if @is_backward { @to.end } else { @to.at }
+}
