@@ -87,18 +87,18 @@ Cuts is Iterator {
     }
 
     if @at >= @end { return none }
-    start = @at
-    last_before_cut = start | (@step - 1)
-    prove last_before_cut == start - (start & (@step - 1)) + @step - 1
-    @at = min(last_before_cut + 1, @end)
-    Span { start, end: @at }
+    @take_first(@first_length())
   }
 }
 
+// These two return the length of the span at each end.
 inline fn Cuts.first_length(self) -> Count {
   proved require @at < @end
+  claim result == min(@step - @at % @step, @end - @at)
 
-  min(@step - (@at & (@step - 1)), @end - @at)
+  last_before_cut = @at | (@step - 1)
+  prove last_before_cut == @at - (@at & (@step - 1)) + @step - 1
+  min(last_before_cut + 1, @end) - @at
 }
 
 inline fn Cuts.last_length(self) -> Count {
@@ -107,12 +107,14 @@ inline fn Cuts.last_length(self) -> Count {
   min(((@end - 1) & (@step - 1)) + 1, @end - @at)
 }
 
+// These two remove that span, or a part of it, and return it.
 inline fn Cuts.take_first(edit self, length: Count) -> Span {
   proved require length <= @end - @at and length <= @step - @at % @step
   claim @follows(old self, result, false) and result.end - result.start == length
 
-  @at += length
-  Span { start: @at - length, end: @at }
+  span = Span { start: @at, end: @at + length }
+  @at = span.end
+  span
 }
 
 inline fn Cuts.take_last(edit self, length: Count) -> Span {
