@@ -89,86 +89,64 @@ pub fn Layout.copy_within(self, edit memory: [u8], rect: Rect, corner: Pixel) fa
 
   proof areas_are_alike(self, rect, from, self, to_rect, to)
   proof layers_are_same_or_apart(self, rect, from, to_rect, to)
-  move_area(edit memory, to, from)
+  copy_area(edit memory, to, none, from)
   proof rect_is_received(self, rect, from, old memory, self, to_rect, to, memory, old memory)
 }
 
-fn copy_area(edit memory: [u8], to: Area, source: [u8], from: Area) {
-  spec heading = forward
-  spec first = old memory
+// Copies one area to another. With no `from_memory`, they're both in `to_memory` and may overlap.
+// The walk then begins on the side that the pixels move toward, so it only overwrites what it has
+// read already.
+inline fn copy_area(edit to_memory: [u8], to: Area, from_memory: [u8]?, from: Area) {
+  spec first = old to_memory
+  spec source = from_memory else first
 
   proved require to.is_like(from)
-  proved require to.layer_end() <= memory.size and from.layer_end() <= source.size
-  claim to.has_received(all_done(), memory, first, from, source)
+  proved require to.layer_end() <= to_memory.size and from.layer_end() <= source.size
+  proved require if from_memory is none { to.is_in_layer_of(from) or to.is_apart_from(from) }
+  claim to.has_received(all_done(), to_memory, first, from, source)
   claim never panics
   claim terminates
 
-  var row_cuts = PairedCuts(from.row_spans(), to.row_spans())
+  heading = if from_memory is none {
+    Heading { is_up: to.top > from.top, is_left: to.left > from.left }
+  } else {
+    forward
+  }
+
+  var row_cuts = PairedCuts(from.row_spans(), to.row_spans(), heading.is_up)
   while row_cuts.next() is some(rows) {
-    invariant row_cuts.is_rest_of(from.row_spans(), to.row_spans(), false)
-    invariant to.has_received(to.at_row(heading, row_cuts.edge()), memory, first, from, source)
+    invariant row_cuts.is_rest_of(from.row_spans(), to.row_spans(), heading.is_up)
+    invariant to.has_received(to.at_row(heading, row_cuts.edge()), to_memory, first, from, source)
     decreases row_cuts.length()
 
-    var column_cuts = PairedCuts(from.column_spans(), to.column_spans())
+    var column_cuts = PairedCuts(from.column_spans(), to.column_spans(), heading.is_left)
     while column_cuts.next() is some(columns) {
-      invariant column_cuts.is_rest_of(from.column_spans(), to.column_spans(), false)
+      invariant column_cuts.is_rest_of(from.column_spans(), to.column_spans(), heading.is_left)
       invariant to.has_received(
         to.at_column(heading, rows.to, column_cuts.edge()),
-        memory,
+        to_memory,
         first,
         from,
         source,
       )
       decreases column_cuts.length()
 
-      patch = from.patch(rows.from, columns.from)
-      target = to.patch(rows.to, columns.to)
+      from_patch = from.patch(rows.from, columns.from)
+      to_patch = to.patch(rows.to, columns.to)
       proof columns_are_alike(from, to, columns)
-      spec before = memory
-      copy_patch(edit memory, target, source, patch)
-      proof patch_is_received(to, target, heading, memory, before, first, from, patch, source)
-    }
-  }
-}
+      spec before = to_memory
+      if from_memory is some(other) {
+        copy_patch(edit to_memory, to_patch, other, from_patch)
+      } else {
+        proof patch_is_in_layer(from, from_patch)
+        proof patch_is_in_layer(to, to_patch)
+        move_patch(edit to_memory, to_patch, from_patch)
+        proof source_is_intact(to, to_patch, to_memory, before, first, from, from_patch)
+      }
 
-// Each walk begins on the side that the pixels move toward, so it only overwrites what it has read
-// already.
-fn move_area(edit memory: [u8], to: Area, from: Area) {
-  spec heading = to.heading_from(from)
-  spec first = old memory
-
-  proved require to.is_like(from) and (to.is_in_layer_of(from) or to.is_apart_from(from))
-  proved require to.layer_end() <= memory.size and from.layer_end() <= memory.size
-  claim to.has_received(all_done(), memory, first, from, first)
-  claim never panics
-  claim terminates
-
-  var row_cuts = PairedCuts(from.row_spans(), to.row_spans(), to.top > from.top)
-  while row_cuts.next() is some(rows) {
-    invariant row_cuts.is_rest_of(from.row_spans(), to.row_spans(), heading.is_up)
-    invariant to.has_received(to.at_row(heading, row_cuts.edge()), memory, first, from, first)
-    decreases row_cuts.length()
-
-    var column_cuts = PairedCuts(from.column_spans(), to.column_spans(), to.left > from.left)
-    while column_cuts.next() is some(columns) {
-      invariant column_cuts.is_rest_of(from.column_spans(), to.column_spans(), heading.is_left)
-      invariant to.has_received(
-        to.at_column(heading, rows.to, column_cuts.edge()),
-        memory,
-        first,
-        from,
-        first,
+      proof patch_is_received(
+        to, to_patch, heading, to_memory, before, first, from, from_patch, source,
       )
-      decreases column_cuts.length()
-
-      patch = from.patch(rows.from, columns.from)
-      target = to.patch(rows.to, columns.to)
-      proof columns_are_alike(from, to, columns)
-      proof patch_is_in_layer(from, patch)
-      proof patch_is_in_layer(to, target)
-      spec before = memory
-      move_rows(edit memory, target, patch)
-      proof patch_is_moved(to, target, memory, before, first, from, patch)
     }
   }
 }

@@ -71,7 +71,7 @@ proof fn source_is_ahead(to: Area, target: Patch, from: Area, x: Int, y: Int) {
 }
 
 // So a patch's source is still as it was at first.
-proof fn patch_is_moved(
+proof fn source_is_intact(
   to: Area,
   target: Patch,
   after: [u8],
@@ -87,7 +87,7 @@ proof fn patch_is_moved(
   require to.has_received(target.progress_before(heading), before, first, from, first)
   require target.has_received(after, before, patch, before)
 
-  claim to.has_received(target.progress_after(heading), after, first, from, first)
+  claim target.has_received(after, before, patch, first)
 
   prove every offset in 0..after.size {
     after[offset] == target.received_byte(before, patch, first, offset)
@@ -100,11 +100,9 @@ proof fn patch_is_moved(
       source_is_ahead(to, target, from, x, y)
     }
   }
-
-  patch_is_received(to, target, heading, after, before, first, from, patch, first)
 }
 
-// Whether an offset is in one of the first `done` rows that `move_rows` writes.
+// Whether an offset is in one of the first `done` rows that `move_patch` writes.
 spec fn is_moved(to: Patch, from: Patch, done: Int, offset: Int) -> Bool {
   if to.offset > from.offset {
     offset >= to.row_start(to.rows - done)

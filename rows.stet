@@ -51,7 +51,7 @@ inline fn copy_each_row(
 
 // Copies one patch's rows to another's, which may overlap them. It's a single run if neither has
 // gaps between them.
-simd fn move_rows(edit memory: [u8], to: Patch, from: Patch) {
+simd fn move_patch(edit memory: [u8], to: Patch, from: Patch) {
   proved require can_move(to, from, memory.size)
   claim to.has_received(memory, old memory, from, old memory)
   claim never panics

@@ -68,6 +68,12 @@ inline fn Area.patch(self, rows: Span, columns: Span) -> Patch {
   patch
 }
 
+// Which way a walk goes. Only a copy within one memory ever goes up or to the left.
+data Heading { is_up: Bool, is_left: Bool }
+
+// Down and to the right.
+const forward = Heading { is_up: false, is_left: false }
+
 // Some of a level's rows, or some of its columns. It doesn't include the end.
 type Span { start: Size, end: Size }
 
@@ -132,7 +138,7 @@ type PairedSpans { from: Span, to: Span }
 type PairedCuts { from: Cuts, to: Cuts, is_backward: Bool }
   claim @from.end - @from.at == @to.end - @to.at
 
-inline fn PairedCuts.new(from: Cuts, to: Cuts, is_backward: Bool = false) -> PairedCuts {
+inline fn PairedCuts.new(from: Cuts, to: Cuts, is_backward: Bool) -> PairedCuts {
   proved require from.end - from.at == to.end - to.at
 
   PairedCuts { from, to, is_backward }

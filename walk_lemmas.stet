@@ -1,14 +1,6 @@
 // The terms that every walk's loops use to say how far they've got.
-//
-// A walk takes an area's spans of rows in turn, and in each of those its spans of columns. Only a
-// copy within one memory ever goes up or to the left.
 
 part of miptile
-
-data Heading { is_up: Bool, is_left: Bool }
-
-// Down and to the right.
-const forward = Heading { is_up: false, is_left: false }
 
 // How far a walk has got: all the rows that it met before those from `top` to `bottom`, and in
 // those, the bytes that it met before `edge`. These count from the area's top left corner.
