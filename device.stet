@@ -57,6 +57,10 @@ fn Device.tile_bytes(self, shape: TileShape, block: Block) -> Size? {
   if @min_tile_bytes <= bytes <= @max_tile_bytes { bytes } else { none }
 }
 
+fn Device.has_shape_for(self, block: Block) -> Bool {
+  @tile_shapes.any(shape => @tile_bytes(shape, block) is not none)
+}
+
 // Whether a level with this many columns and rows of blocks belongs in the tail.
 fn Device.is_tiny(self, columns: Count, rows: Count, block: Block) -> Bool {
   volume(columns, rows, block.bytes) is some(bytes) and bytes <= @tiny_level_bytes

@@ -12,8 +12,7 @@ test square_tile_bytes {
 }
 
 test "the headset has a shape for every block of up to 64 bytes" {
-  block = Block { bytes: each(1..=64) }
-  expect headset.tile_shapes.any(shape => headset.tile_bytes(shape, block) is not none)
+  expect headset.has_shape_for(Block { bytes: each(1..=64) })
 }
 
 test "a level is tiny up to the device's limit, whatever its outline" {

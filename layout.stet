@@ -63,104 +63,45 @@ LayoutError is Shown {
 // the result's `tile` to see which shape it got.
 pub fn Layout.new(texture: Texture, device: Device, preferred_tile: TileShape? = none) -> Layout
     fails LayoutError {
-  claim succeeds
-    == (levels_asked(texture) <= full_chain(texture) and any shape in device.tile_shapes {
-      is_permitted(shape, texture, device) and total_bytes(shape, texture, device) <= 1 << 56
-    })
+  spec has_too_many_levels = levels_asked(texture) > full_chain(texture)
+  spec shapes = device.tile_shapes
+
+  claim succeeds == (not has_too_many_levels and has_fitting_shape(shapes, texture, device))
 
   // A refusal gives the first of the three reasons that applies.
-  claim (fails :too_many_levels) == (levels_asked(texture) > full_chain(texture))
+  claim (fails :too_many_levels) == has_too_many_levels
   claim if fails :no_permitted_shape { not has_permitted_shape(texture, device) }
   claim if fails :too_large { has_permitted_shape(texture, device) }
 
-  claim if succeeds {
-    device.tile_shapes.has(result.tile)
-      and is_permitted(result.tile, texture, device)
-      and result.size == total_bytes(result.tile, texture, device)
-  }
-
-  claim if succeeds {
-    every shape in device.tile_shapes {
-      if is_permitted(shape, texture, device) { result.size <= total_bytes(shape, texture, device) }
-    }
-  }
-
-  // Of the shapes that tie, the preferred one wins.
-  claim if succeeds and preferred_tile is some(shape) {
-    if device.tile_shapes.has(shape)
-        and is_permitted(shape, texture, device)
-        and total_bytes(shape, texture, device) == result.size {
-      result.tile == shape
-    }
-  }
-
-  // Failing that, the device's earliest does.
-  claim if succeeds and result.tile != preferred_tile {
-    every at, shape in device.tile_shapes {
-      if is_permitted(shape, texture, device)
-          and total_bytes(shape, texture, device) == result.size {
-        device.tile_shapes[..at + 1].has(result.tile)
-      }
-    }
-  }
-
+  claim if succeeds { is_best_of(shapes, result, texture, device, preferred_tile) }
   claim if succeeds { is_layout_of(result, texture, device) }
   claim never panics
   claim terminates
 
   level_count = texture.levels else texture.max_levels()
   if level_count > texture.max_levels() { fail :too_many_levels }
+  if not device.has_shape_for(texture.block) { fail :no_permitted_shape }
 
-  var best: Layout? = none, is_any_permitted = false
+  var best: Layout? = none
   for at, shape in device.tile_shapes {
-    invariant is_any_permitted
-      == any tried in device.tile_shapes[..at] { is_permitted(tried, texture, device) }
-
-    invariant if best is some(smallest) {
-      is_any_permitted
-        and device.tile_shapes.has(smallest.tile)
-        and is_permitted(smallest.tile, texture, device)
-        and smallest.size == total_bytes(smallest.tile, texture, device)
-    }
-
-    invariant every tried in device.tile_shapes[..at] {
-      if is_permitted(tried, texture, device) {
-        total_bytes(tried, texture, device)
-          >= if best is some(smallest) { Int(smallest.size) } else { (1 << 56) + 1 }
-      }
-    }
-
-    invariant if best is some(smallest) and preferred_tile is some(preferred) {
-      if device.tile_shapes[..at].has(preferred)
-          and is_permitted(preferred, texture, device)
-          and total_bytes(preferred, texture, device) == smallest.size {
-        smallest.tile == preferred
-      }
-    }
-
-    invariant if best is some(smallest) and smallest.tile != preferred_tile {
-      device.tile_shapes[..at].has(smallest.tile)
-        and every earlier, tried in device.tile_shapes[..at] {
-          if is_permitted(tried, texture, device)
-              and total_bytes(tried, texture, device) == smallest.size {
-            device.tile_shapes[..earlier + 1].has(smallest.tile)
-          }
-        }
+    invariant if best is some(layout) {
+      is_best_of(shapes[..at], layout, texture, device, preferred_tile)
+    } else {
+      not has_fitting_shape(shapes[..at], texture, device)
     }
 
     tile_bytes = device.tile_bytes(shape, texture.block) else continue
-    is_any_permitted = true
     layout = lay_out(texture, level_count, device, shape, tile_bytes) else continue
-    if best is some(smallest) {
-      wins_tie = layout.size == smallest.size and shape == preferred_tile
-      if layout.size >= smallest.size and not wins_tie { continue }
-    }
-
-    best = layout
+    if layout.beats(best, preferred_tile) { best = layout }
   }
 
-  if not is_any_permitted { fail :no_permitted_shape }
   best else fail :too_large
+}
+
+// The smaller layout wins. In a tie, the earlier one stays unless this one has the preferred shape.
+fn Layout.beats(self, earlier: Layout?, preferred_tile: TileShape?) -> Bool {
+  rival = earlier else return true
+  @size < rival.size or (@size == rival.size and @tile == preferred_tile)
 }
 
 // Returns none if the total is more than a Size can hold.

@@ -11,6 +11,43 @@ pub spec fn has_permitted_shape(texture: Texture, device: Device) -> Bool {
   any shape in device.tile_shapes { is_permitted(shape, texture, device) }
 }
 
+// Whether any of these shapes is permitted, and keeps the texture within the largest size.
+spec fn has_fitting_shape(shapes: [TileShape], texture: Texture, device: Device) -> Bool {
+  any shape in shapes {
+    is_permitted(shape, texture, device) and total_bytes(shape, texture, device) <= 1 << 56
+  }
+}
+
+// Whether a layout has the one of these shapes that it should.
+spec fn is_best_of(
+  shapes: [TileShape],
+  layout: Layout,
+  texture: Texture,
+  device: Device,
+  preferred: TileShape?,
+) -> Bool {
+  // It has a permitted shape, and no permitted shape takes less memory.
+  is_smallest = shapes.has(layout.tile)
+    and takes(layout.tile, layout.size, texture, device)
+    and every shape in shapes {
+      if is_permitted(shape, texture, device) { layout.size <= total_bytes(shape, texture, device) }
+    }
+
+  // Of the shapes that tie, it has the preferred one, or else the earliest.
+  wins_tie = layout.tile == preferred or every at, shape in shapes {
+    if takes(shape, layout.size, texture, device) {
+      shape != preferred and shapes[..at + 1].has(layout.tile)
+    }
+  }
+
+  is_smallest and wins_tie
+}
+
+// Whether a shape is permitted, and gives the texture just this size.
+spec fn takes(shape: TileShape, size: Int, texture: Texture, device: Device) -> Bool {
+  is_permitted(shape, texture, device) and total_bytes(shape, texture, device) == size
+}
+
 // The memory that a texture would take with this shape, however large that is.
 pub spec fn total_bytes(shape: TileShape, texture: Texture, device: Device) -> Int {
   used = used_bytes(shape, texture, device, levels_asked(texture))
