@@ -29,7 +29,7 @@ CopyError is Shown {
 }
 
 // Copies a rectangle to another texture, where its top left corner goes to `corner`. `take`
-// keeps Stet from copying the source's memory, as copying.stet explains.
+// keeps Stet from copying the source's memory, as picture.stet explains.
 pub fn Layout.copy_to(
   self,
   take memory: [u8],

@@ -1,7 +1,7 @@
 // The steps that show what a direct copy moves, and what it leaves alone.
 //
-// As in copy_lemmas.stet, the loops say what every byte of the destination's memory is, given how
-// much of the area is done.
+// As in picture_lemmas.stet, the loops say what every byte of the destination's memory is, given
+// how much of the area is done.
 
 part of miptile
 

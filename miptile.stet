@@ -1,16 +1,18 @@
 // Lays out a texture's layers and mip levels in memory tiles.
 //
 // `Layout(texture, device)` chooses a tile shape and places every level. Its methods then convert
-// between pixels and offsets, copy rectangles in, out of and between memories that you own, and
-// list the pages that a rectangle touches.
+// between pixels and offsets, write and read rectangles in memories that you own, copy them from
+// one tiled place to another, and list the pages that they touch.
 
 pub module
 
 must not panic
 
-part texture, device, layout, address, rect, walk, rows, copying, direct_copy, pages
+part texture, device, layout, address, rect, walk, rows, picture, direct_copy, pages
 
-// These are only for proofs.
-part rules, rect_rules, direct_rules, laws
-part lemmas, rect_lemmas, patch_lemmas, walk_lemmas
-part copy_lemmas, direct_lemmas, overlap_lemmas, page_lemmas
+// These say what's proved, along with the claims of each public function.
+part layout_rules, rect_rules, direct_rules, laws
+
+// These are only the steps of the proofs.
+part layout_lemmas, rect_lemmas, walk_lemmas, patch_lemmas
+part picture_lemmas, direct_lemmas, overlap_lemmas, page_lemmas

@@ -1,4 +1,5 @@
-// The steps that show that a patch's rows are where its area's bytes are.
+// The steps that show that a patch's rows are where its area's bytes are, and the terms for what
+// moving them leaves.
 
 part of miptile
 
@@ -99,6 +100,29 @@ spec fn Area.agrees_with(self, patch: Patch) -> Bool {
 proof fn patch_agrees(area: Area, patch: Patch, x: Int, y: Int) {
   require area.has_patch(patch), patch.has(x, y)
   claim area.has(x, y) and area.offset_at(x, y) == patch.offset_at(x, y)
+}
+
+// A patch's rows in memory are just the area's bytes that it has.
+proof fn rows_in_memory(area: Area, patch: Patch, offset: Int) {
+  require area.has_patch(patch)
+
+  spec at = offset - patch.offset
+  spec is_in_patch = is_in_rows(at, patch.stride, patch.rows, patch.row_bytes)
+  claim is_in_patch == (area.holds(offset) and patch.has(area.x_at(offset), area.y_at(offset)))
+  claim if is_in_patch {
+    area.x_at(offset) == patch.bytes_from_left + at % patch.stride
+      and area.y_at(offset) == patch.rows_from_top + at / patch.stride
+  }
+
+  if is_in_patch {
+    x = patch.bytes_from_left + at % patch.stride
+    y = patch.rows_from_top + at / patch.stride
+    offset_leads_to_place(area, x, y)
+  } else if area.holds(offset) and patch.has(area.x_at(offset), area.y_at(offset)) {
+    (x, y) = (area.x_at(offset), area.y_at(offset))
+    place_leads_to_offset(area, offset)
+    patch_agrees(area, patch, x, y)
+  }
 }
 
 proof fn is_in_one_step(span: Span, step: Count, at: Int) {

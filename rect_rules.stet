@@ -1,5 +1,5 @@
-// The terms that the claims about rectangles are written in. They go by pixels and their addresses,
-// and know nothing of how the code cuts a rectangle up.
+// The terms that the claims about rectangles, writes, reads and pages are written in. They go by
+// pixels and their addresses, and know nothing of how the code cuts a rectangle up.
 
 part of miptile
 
@@ -91,7 +91,8 @@ pub spec fn Layout.picture_stride(self, rect: Rect, given: Size?) -> Int {
   if given is some(stride) { stride } else { @picture_row_bytes(rect) }
 }
 
-// Whether `write` and `read` have to accept a rectangle, with buffers of these sizes.
+// Whether `write` and `read` have to accept a rectangle, with buffers of these sizes. Despite its
+// name, which is public, it isn't about direct copies.
 pub spec fn Layout.can_copy(
   self,
   rect: Rect,

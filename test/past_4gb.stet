@@ -1,4 +1,4 @@
-// Copies rectangles whose offsets don't fit in 32 bits, in memory and in the picture.
+// Writes, reads and copies rectangles whose offsets in memory or the picture don't fit in 32 bits.
 //
 // The buffers are large, but few of their pages are touched, so little of them is ever mapped.
 
@@ -11,7 +11,7 @@ fn verify(holds: Bool, what: Str) {
 }
 
 // Writes a rectangle whose pixels all differ, finds each by `offset_of`, and reads them back.
-fn check_copy(layout: Layout, rect: Rect, stride: Size) {
+fn check_write_and_read(layout: Layout, rect: Rect, stride: Size) {
   var memory = List.filled(layout.size, u8(0))
   var picture = List.filled((rect.height - 1) * stride + 4 * rect.width, u8(0))
   var read_back = List.filled(picture.size, u8(0))
@@ -62,7 +62,7 @@ fn check_past_4gb(layout: Layout, x: Int, y: Int, layer: Int, level: Int) {
   first = layout.offset_of(Pixel { x, y, layer, level }) else panic("no offset")
   verify(first >= four_gb, "where the rectangle begins")
   rect = Rect { x, y, width: 70, height: 70, layer, level }
-  check_copy(layout, rect, 280)
+  check_write_and_read(layout, rect, 280)
   check_direct_copies(layout, rect)
 }
 
@@ -73,7 +73,7 @@ fn main() {
   layered = Layout(Texture { width: 4096, height: 4096, block: rgba, layers: 65 }, headset)
   check_past_4gb(layered, 30, 30, layer: 64, level: 0)
   check_past_4gb(layered, 30, 30, layer: 0, level: 1)
-  check_copy(layered, layered.whole(layer: 64, level: 8), 64)
+  check_write_and_read(layered, layered.whole(layer: 64, level: 8), 64)
 
   // Rows that are more than 4 GB into their own layer.
   tall = Layout(Texture { width: 1 << 15, height: 33_000, block: rgba, levels: 1 }, headset)
@@ -81,8 +81,8 @@ fn main() {
 
   // The picture's rows from 128 on start past 4 GB. Some are in the middle of a tile.
   small = Layout(Texture { width: 256, height: 256, block: rgba, levels: 1 }, headset)
-  check_copy(small, Rect { x: 30, y: 30, width: 70, height: 170 }, 1 << 25)
+  check_write_and_read(small, Rect { x: 30, y: 30, width: 70, height: 170 }, 1 << 25)
 
   // The stride alone is more than 4 GB.
-  check_copy(small, Rect { x: 30, y: 0, width: 70, height: 2 }, four_gb + 8)
+  check_write_and_read(small, Rect { x: 30, y: 0, width: 70, height: 2 }, four_gb + 8)
 }

@@ -6,7 +6,7 @@ import random
 import ./model { model_of }
 import ./samples { Sample, noise, sample, sample_rect }
 
-test "a copy moves the rectangle's bytes, and changes no others" (seed: u64) {
+test "a write and a read move the rectangle's bytes, and change no others" (seed: u64) {
   var rng = random.new(seed)
   Sample { texture, device, preferred_tile } = sample(edit rng)
   layout = Layout(texture, device, preferred_tile)
@@ -109,7 +109,7 @@ test "only a layer and a level that exist have a whole rectangle" {
 }
 
 // Some sizes of row have a loop of their own. The widest row in a tile of `headset` has 2048 bytes.
-test "rows of every size are copied whole, and no further" {
+test "rows of every size are written and read whole, and no further" {
   device = Device { ..headset, tile_shapes: [TileShape { width: 4096, height: 4 }] }
   layout = Layout(Texture { width: 4096, height: 5, block: Block { bytes: 1 }, levels: 1 }, device)
   var rng = random.new(1)
@@ -131,7 +131,7 @@ test "rows of every size are copied whole, and no further" {
 
 // Writes and reads a rectangle of blocks that are single pixels, and compares each with
 // `offset_of`.
-fn expect_copied(layout: Layout, rect: Rect) {
+fn expect_written_and_read(layout: Layout, rect: Rect) {
   bytes = layout.texture.block.bytes
   var rng = random.new(1)
   picture = noise(edit rng, rect.width * rect.height * bytes)
@@ -148,14 +148,14 @@ fn expect_copied(layout: Layout, rect: Rect) {
   expect memory == expected and read_back == picture
 }
 
-test "an ordinary texture, whose tiles have rows of 256 bytes, is copied whole" {
+test "an ordinary texture, whose tiles have rows of 256 bytes, is written and read whole" {
   layout =
     Layout(Texture { width: 256, height: 256, block: Block { bytes: 4 }, levels: 1 }, headset)
   expect layout.tile.width == 64
-  expect_copied(layout, layout.whole())
+  expect_written_and_read(layout, layout.whole())
 }
 
-test "a copy crosses tiles of each of the headset's shapes, with every size of block" {
+test "a write and a read cross tiles of each of the headset's shapes, with any size of block" {
   for shape in headset.tile_shapes {
     for bytes in 1..=64 {
       texture = Texture {
@@ -167,7 +167,12 @@ test "a copy crosses tiles of each of the headset's shapes, with every size of b
 
       device = Device { ..headset, tile_shapes: [shape] }
       layout = Layout(texture, device) catch :no_permitted_shape { continue }
-      expect_copied(layout, Rect { x: 1, y: shape.height - 2, width: texture.width - 2, height: 4 })
+      expect_written_and_read(layout, Rect {
+        x: 1,
+        y: shape.height - 2,
+        width: texture.width - 2,
+        height: 4,
+      })
     }
   }
 }

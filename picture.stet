@@ -1,4 +1,4 @@
-// Copies rectangles between tiled memory and plain pictures.
+// Writes plain pictures to rectangles of tiled memory, and reads them back.
 //
 // A picture has just the rectangle's blocks, in rows that begin `stride` bytes apart. With no
 // stride, there's no gap between rows. Everything is checked first, so a call that fails changes
@@ -34,7 +34,7 @@ pub fn Layout.picture_bytes(self, rect: Rect) -> Size fails RectError {
   area.rows() * area.row_bytes()
 }
 
-// Copies a picture into a rectangle of the texture.
+// Writes a picture to a rectangle of the texture.
 pub fn Layout.write(self, edit memory: [u8], rect: Rect, take picture: [u8], stride: Size? = none)
     fails RectError | BufferError {
   claim succeeds == @can_copy(rect, memory.size, picture.size, stride)
@@ -87,7 +87,7 @@ pub fn Layout.write(self, edit memory: [u8], rect: Rect, take picture: [u8], str
   proof rect_is_written(self, rect, area, memory, old memory, picture, stride)
 }
 
-// Copies a rectangle of the texture out to a picture.
+// Reads a rectangle of the texture into a picture.
 pub fn Layout.read(self, take memory: [u8], rect: Rect, edit picture: [u8], stride: Size? = none)
     fails RectError | BufferError {
   claim succeeds == @can_copy(rect, memory.size, picture.size, stride)

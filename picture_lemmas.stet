@@ -1,6 +1,6 @@
-// The steps that show what a copy moves, and what it leaves alone.
+// The steps that show what a write or a read moves, and what it leaves alone.
 //
-// A copy's loops say what every byte of its target is, given how much of the area is done. Each
+// Its loops say what every byte of the edited buffer is, given how much of the area is done. Each
 // patch moves that on, and when all is done it's turned into a statement about pixels.
 
 part of miptile
@@ -28,29 +28,6 @@ spec fn Area.is_written(
 ) -> Bool {
   memory.size == before.size and every offset in 0..memory.size {
     memory[offset] == @written_byte(done, before, picture, stride, offset)
-  }
-}
-
-// A patch's rows in memory are just the area's bytes that it has.
-proof fn rows_in_memory(area: Area, patch: Patch, offset: Int) {
-  require area.has_patch(patch)
-
-  spec at = offset - patch.offset
-  spec is_in_patch = is_in_rows(at, patch.stride, patch.rows, patch.row_bytes)
-  claim is_in_patch == (area.holds(offset) and patch.has(area.x_at(offset), area.y_at(offset)))
-  claim if is_in_patch {
-    area.x_at(offset) == patch.bytes_from_left + at % patch.stride
-      and area.y_at(offset) == patch.rows_from_top + at / patch.stride
-  }
-
-  if is_in_patch {
-    x = patch.bytes_from_left + at % patch.stride
-    y = patch.rows_from_top + at / patch.stride
-    offset_leads_to_place(area, x, y)
-  } else if area.holds(offset) and patch.has(area.x_at(offset), area.y_at(offset)) {
-    (x, y) = (area.x_at(offset), area.y_at(offset))
-    place_leads_to_offset(area, offset)
-    patch_agrees(area, patch, x, y)
   }
 }
 

@@ -1,4 +1,5 @@
-// The terms that the claims are written in. None of this is compiled, and its arithmetic is exact.
+// The terms that the claims about layouts and addresses are written in. None of this is compiled,
+// and its arithmetic is exact.
 
 part of miptile
 
