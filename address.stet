@@ -66,7 +66,7 @@ fn Layout.find_level(self, layer: Int, level: Int) -> read Level? {
 
 // Returns how many blocks come before this one in its layer, counting those that fill tiles out.
 inline fn Level.index_of(self, column: Size, row: Size) -> Int {
-  proved require tiled_index(self, column, row) <= 1 << 56
+  proved require tiled_index(self, column, row) <= max_size
   claim result == tiled_index(self, column, row)
   claim never panics
 
@@ -88,7 +88,7 @@ inline fn Level.index_of(self, column: Size, row: Size) -> Int {
 
 // Returns the column and row that have this index. They may be past the level's edges.
 inline fn Level.block_at(self, index: Size) -> (Int, Int) {
-  proved require @pitch % @tile.width == 0 and @pitch * @tile.height <= 1 << 56
+  proved require @pitch % @tile.width == 0 and @pitch * @tile.height <= max_size
   claim result.0 == column_at(self, index) and result.1 == row_at(self, index)
   claim never panics
 

@@ -69,7 +69,7 @@ fn Device.is_tiny(self, columns: Count, rows: Count, block: Block) -> Bool {
 // Returns the bytes in a grid of blocks, or none if that's more than a Size can hold.
 fn volume(columns: Int, rows: Int, block_bytes: Int) -> Size? {
   require columns >= 1, rows >= 1, block_bytes >= 1
-  claim (result is none) == (columns * rows * block_bytes > 1 << 56)
+  claim (result is none) == (columns * rows * block_bytes > max_size)
   claim if result is some(bytes) { bytes == columns * rows * block_bytes and bytes >= 1 }
 
   blocks = try columns.checked_mul(rows)

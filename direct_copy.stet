@@ -98,12 +98,12 @@ pub fn Layout.copy_within(self, edit memory: [u8], rect: Rect, corner: Pixel) fa
 // read already.
 inline fn copy_area(edit to_memory: [u8], to: Area, from_memory: [u8]?, from: Area) {
   spec first = old to_memory
-  spec source = from_memory else first
+  spec from_bytes = from_memory else first
 
   proved require to.is_like(from)
-  proved require to.layer_end() <= to_memory.size and from.layer_end() <= source.size
+  proved require to.layer_end() <= to_memory.size and from.layer_end() <= from_bytes.size
   proved require if from_memory is none { to.is_in_layer_of(from) or to.is_apart_from(from) }
-  claim to.has_received(all_done(), to_memory, first, from, source)
+  claim to.has_received(all_done(), to_memory, first, from, from_bytes)
   claim never panics
   claim terminates
 
@@ -116,7 +116,13 @@ inline fn copy_area(edit to_memory: [u8], to: Area, from_memory: [u8]?, from: Ar
   var row_cuts = PairedCuts(from.row_spans(), to.row_spans(), heading.is_up)
   while row_cuts.next() is some(rows) {
     invariant row_cuts.is_rest_of(from.row_spans(), to.row_spans(), heading.is_up)
-    invariant to.has_received(to.at_row(heading, row_cuts.edge()), to_memory, first, from, source)
+    invariant to.has_received(
+      to.at_row(heading, row_cuts.edge()),
+      to_memory,
+      first,
+      from,
+      from_bytes,
+    )
     decreases row_cuts.length()
 
     var column_cuts = PairedCuts(from.column_spans(), to.column_spans(), heading.is_left)
@@ -127,7 +133,7 @@ inline fn copy_area(edit to_memory: [u8], to: Area, from_memory: [u8]?, from: Ar
         to_memory,
         first,
         from,
-        source,
+        from_bytes,
       )
       decreases column_cuts.length()
 
@@ -145,7 +151,7 @@ inline fn copy_area(edit to_memory: [u8], to: Area, from_memory: [u8]?, from: Ar
       }
 
       proof patch_is_received(
-        to, to_patch, heading, to_memory, before, first, from, from_patch, source,
+        to, to_patch, heading, to_memory, before, first, from, from_patch, from_bytes,
       )
     }
   }

@@ -17,28 +17,28 @@ spec fn Area.received_byte(
   done: Progress,
   before: [u8],
   from: Area,
-  source: [u8],
+  from_memory: [u8],
   offset: Int,
 ) -> u8? {
   (x, y) = (@x_at(offset), @y_at(offset))
   if @holds(offset) and done.has(x, y) {
-    source.get(from.offset_at(x, y))
+    from_memory.get(from.offset_at(x, y))
   } else {
     before.get(offset)
   }
 }
 
-// Whether memory has the part of `from` that's done, and is otherwise as it was before.
+// Whether `to_memory` has the part of `from` that's done, and is otherwise as it was before.
 spec fn Area.has_received(
   self,
   done: Progress,
-  memory: [u8],
+  to_memory: [u8],
   before: [u8],
   from: Area,
-  source: [u8],
+  from_memory: [u8],
 ) -> Bool {
-  memory.size == before.size and every offset in 0..memory.size {
-    memory[offset] == @received_byte(done, before, from, source, offset)
+  to_memory.size == before.size and every offset in 0..to_memory.size {
+    to_memory[offset] == @received_byte(done, before, from, from_memory, offset)
   }
 }
 
@@ -74,27 +74,28 @@ proof fn columns_are_alike(from: Area, to: Area, columns: PairedSpans) {
 
 proof fn patch_is_received(
   to: Area,
-  target: Patch,
+  to_patch: Patch,
   heading: Heading,
   after: [u8],
   before: [u8],
   first: [u8],
   from: Area,
-  patch: Patch,
-  source: [u8],
+  from_patch: Patch,
+  from_memory: [u8],
 ) {
-  require to.has_patch(target), from.has_patch(patch), target.is_like(patch)
-  require to.has_received(target.progress_before(heading), before, first, from, source)
-  require target.has_received(after, before, patch, source)
-  claim to.has_received(target.progress_after(heading), after, first, from, source)
+  require to.has_patch(to_patch), from.has_patch(from_patch), to_patch.is_like(from_patch)
+  require to.has_received(to_patch.progress_before(heading), before, first, from, from_memory)
+  require to_patch.has_received(after, before, from_patch, from_memory)
+  claim to.has_received(to_patch.progress_after(heading), after, first, from, from_memory)
 
   prove every offset in 0..after.size {
-    after[offset] == to.received_byte(target.progress_after(heading), first, from, source, offset)
+    after[offset]
+      == to.received_byte(to_patch.progress_after(heading), first, from, from_memory, offset)
   } by {
-    rows_in_memory(to, target, offset)
-    prove after[offset] == target.received_byte(before, patch, source, offset)
-    if is_in_rows(offset - target.offset, target.stride, target.rows, target.row_bytes) {
-      patch_agrees(from, patch, to.x_at(offset), to.y_at(offset))
+    rows_in_memory(to, to_patch, offset)
+    prove after[offset] == to_patch.received_byte(before, from_patch, from_memory, offset)
+    if is_in_rows(offset - to_patch.offset, to_patch.stride, to_patch.rows, to_patch.row_bytes) {
+      patch_agrees(from, from_patch, to.x_at(offset), to.y_at(offset))
     }
   }
 }
@@ -103,19 +104,19 @@ proof fn rect_is_received(
   layout: Layout,
   rect: Rect,
   from: Area,
-  source: [u8],
+  from_memory: [u8],
   to_layout: Layout,
   to_rect: Rect,
   to: Area,
-  memory: [u8],
+  to_memory: [u8],
   before: [u8],
 ) {
-  require from.is_of(layout, rect), to.is_of(to_layout, to_rect), to.layer_end() <= memory.size
+  require from.is_of(layout, rect), to.is_of(to_layout, to_rect), to.layer_end() <= to_memory.size
   require layout.texture.block == to_layout.texture.block
-  require to.has_received(all_done(), memory, before, from, source)
-  claim layout.has_same_blocks(source, rect, to_layout, memory, to_rect)
-  claim every offset in 0..memory.size {
-    to_layout.touches(to_rect, offset) or memory[offset] == before[offset]
+  require to.has_received(all_done(), to_memory, before, from, from_memory)
+  claim layout.has_same_blocks(from_memory, rect, to_layout, to_memory, to_rect)
+  claim every offset in 0..to_memory.size {
+    to_layout.touches(to_rect, offset) or to_memory[offset] == before[offset]
   } by {
     area_is_rect(to_layout, to_rect, to, offset)
   }
@@ -125,8 +126,8 @@ proof fn rect_is_received(
     every to_pixel: Pixel {
       every byte in 0..block.bytes {
         if are_matching(rect, pixel, to_rect, to_pixel) {
-          source.get(layout.address(pixel) + byte) is some(value)
-            and memory.get(to_layout.address(to_pixel) + byte) == value
+          from_memory.get(layout.address(pixel) + byte) is some(value)
+            and to_memory.get(to_layout.address(to_pixel) + byte) == value
         }
       }
     }

@@ -115,7 +115,7 @@ fn lay_out(
   proved require level_count == levels_asked(texture)
   proved require tile_bytes == tile.width * tile.height * texture.block.bytes
   claim if result is some(layout) { is_layout_of(layout, texture, device) }
-  claim (result is none) == (total_bytes(tile, texture, device) > 1 << 56)
+  claim (result is none) == (total_bytes(tile, texture, device) > max_size)
   claim if result is some(layout) {
     layout.tile == tile and layout.size == total_bytes(tile, texture, device)
   }
@@ -153,7 +153,7 @@ fn place_level(
   claim if result is some(level) {
     level.start + level.layer_bytes * texture.layers == end
   } else {
-    end > 1 << 56
+    end > max_size
   }
 
   claim if result is some(level) {

@@ -12,10 +12,10 @@ pub spec fn has_permitted_shape(texture: Texture, device: Device) -> Bool {
   any shape in device.tile_shapes { is_permitted(shape, texture, device) }
 }
 
-// Whether any of these shapes is permitted, and keeps the texture within the largest size.
+// Whether any of these shapes is permitted, and keeps the texture within `max_size`.
 spec fn has_fitting_shape(shapes: [TileShape], texture: Texture, device: Device) -> Bool {
   any shape in shapes {
-    is_permitted(shape, texture, device) and total_bytes(shape, texture, device) <= 1 << 56
+    is_permitted(shape, texture, device) and total_bytes(shape, texture, device) <= max_size
   }
 }
 

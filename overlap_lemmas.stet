@@ -52,13 +52,13 @@ spec fn Area.heading_from(self, from: Area) -> Heading {
 
 // If a byte of the source is in the destination too, then the walk gets there no sooner than it
 // reads that byte.
-proof fn source_is_ahead(to: Area, target: Patch, from: Area, x: Int, y: Int) {
+proof fn source_is_ahead(to: Area, to_patch: Patch, from: Area, x: Int, y: Int) {
   require to.is_like(from), to.is_in_layer_of(from) or to.is_apart_from(from)
-  require from.has(x, y), target.has(x, y)
+  require from.has(x, y), to_patch.has(x, y)
 
   spec offset = from.offset_at(x, y)
   claim not (to.holds(offset)
-    and target.progress_before(to.heading_from(from)).has(to.x_at(offset), to.y_at(offset)))
+    and to_patch.progress_before(to.heading_from(from)).has(to.x_at(offset), to.y_at(offset)))
 
   offset_leads_to_place(from, x, y)
   if to.is_in_layer_of(from) {
@@ -73,31 +73,31 @@ proof fn source_is_ahead(to: Area, target: Patch, from: Area, x: Int, y: Int) {
 // So a patch's source is still as it was at first.
 proof fn source_is_intact(
   to: Area,
-  target: Patch,
+  to_patch: Patch,
   after: [u8],
   before: [u8],
   first: [u8],
   from: Area,
-  patch: Patch,
+  from_patch: Patch,
 ) {
   spec heading = to.heading_from(from)
 
   require to.is_like(from), to.is_in_layer_of(from) or to.is_apart_from(from)
-  require to.has_patch(target), from.has_patch(patch), target.is_like(patch)
-  require to.has_received(target.progress_before(heading), before, first, from, first)
-  require target.has_received(after, before, patch, before)
+  require to.has_patch(to_patch), from.has_patch(from_patch), to_patch.is_like(from_patch)
+  require to.has_received(to_patch.progress_before(heading), before, first, from, first)
+  require to_patch.has_received(after, before, from_patch, before)
 
-  claim target.has_received(after, before, patch, first)
+  claim to_patch.has_received(after, before, from_patch, first)
 
   prove every offset in 0..after.size {
-    after[offset] == target.received_byte(before, patch, first, offset)
+    after[offset] == to_patch.received_byte(before, from_patch, first, offset)
   } by {
-    at = offset - target.offset
-    if is_in_rows(at, target.stride, target.rows, target.row_bytes) {
-      x = target.bytes_from_left + at % target.stride
-      y = target.rows_from_top + at / target.stride
-      patch_agrees(from, patch, x, y)
-      source_is_ahead(to, target, from, x, y)
+    at = offset - to_patch.offset
+    if is_in_rows(at, to_patch.stride, to_patch.rows, to_patch.row_bytes) {
+      x = to_patch.bytes_from_left + at % to_patch.stride
+      y = to_patch.rows_from_top + at / to_patch.stride
+      patch_agrees(from, from_patch, x, y)
+      source_is_ahead(to, to_patch, from, x, y)
     }
   }
 }

@@ -111,7 +111,7 @@ spec fn Area.is_listed(self, done: Progress, pages: [Size], page_bytes: Count) -
 }
 
 spec fn is_page_listed(is_done: Bool, pages: [Size], page: Int) -> Bool {
-  if is_done { 0 <= page <= 1 << 56 and pages.has(page) } else { ends_by(pages, page) }
+  if is_done { 0 <= page <= max_size and pages.has(page) } else { ends_by(pages, page) }
 }
 
 proof fn patch_can_be_listed(area: Area, patch: Patch, pages: [Size], page_bytes: Count) {

@@ -53,7 +53,7 @@ pub fn Layout.pages(self, rect: Rect) -> List<Size> fails RectError {
 }
 
 inline fn add_patch_pages(edit pages: List<Size>, patch: Patch, page_bytes: PowerOfTwo) {
-  proved require patch.fits_in(1 << 56)
+  proved require patch.fits_in(max_size)
   proved require is_rising(pages) and ends_by(pages, patch.offset / page_bytes)
   claim is_rising(pages) and ends_by(pages, (patch.end() - 1) / page_bytes)
   claim every page: Size {

@@ -65,17 +65,29 @@ spec fn Patch.is_picture_of(self, other: Patch) -> Bool {
 }
 
 // What a copy of another patch's rows to this one's leaves at an offset.
-spec fn Patch.received_byte(self, before: [u8], from: Patch, source: [u8], offset: Int) -> u8? {
+spec fn Patch.received_byte(
+  self,
+  before: [u8],
+  from: Patch,
+  from_buffer: [u8],
+  offset: Int,
+) -> u8? {
   opaque
 
   at = offset - @offset
   if not is_in_rows(at, @stride, @rows, @row_bytes) { return before.get(offset) }
-  source.get(from.offset + at / @stride * from.stride + at % @stride)
+  from_buffer.get(from.offset + at / @stride * from.stride + at % @stride)
 }
 
-spec fn Patch.has_received(self, after: [u8], before: [u8], from: Patch, source: [u8]) -> Bool {
+spec fn Patch.has_received(
+  self,
+  after: [u8],
+  before: [u8],
+  from: Patch,
+  from_buffer: [u8],
+) -> Bool {
   after.size == before.size and every offset in 0..after.size {
-    after[offset] == @received_byte(before, from, source, offset)
+    after[offset] == @received_byte(before, from, from_buffer, offset)
   }
 }
 
@@ -171,9 +183,9 @@ proof fn patch_fits(area: Area, rows: Span, columns: Span) {
   spec index = tiled_index(area.level, columns.start, rows.start)
   spec stride = area.level.patch_pitch() * bytes
   spec row_bytes = (columns.end - columns.start) * bytes
-  claim 0 <= index <= index * bytes and 1 <= row_bytes <= stride <= 1 << 56
+  claim 0 <= index <= index * bytes and 1 <= row_bytes <= stride <= max_size
   claim 0 <= (columns.start - area.left) * bytes
-    and (columns.end - area.left) * bytes <= area.width() <= 1 << 56
+    and (columns.end - area.left) * bytes <= area.width() <= max_size
   claim 0 <= (rows.end - rows.start - 1) * stride
   claim area.layer_start + index * bytes + (rows.end - rows.start - 1) * stride + row_bytes
     <= area.layer_end()

@@ -161,7 +161,7 @@ fn Area.checked_stride(self, given: Size?, picture_size: Size) -> Size fails Buf
 
 // Returns the same part of the area, as it lies in the area's picture.
 inline fn Patch.in_picture(self, stride: Size) -> Patch {
-  proved require @picture_offset(stride) <= 1 << 56
+  proved require @picture_offset(stride) <= max_size
   claim result.is_picture_of(self) and result.stride == stride
 
   Patch { ..self, offset: @rows_from_top * stride + @bytes_from_left, stride }

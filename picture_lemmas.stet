@@ -169,7 +169,7 @@ proof fn patch_is_read(
   memory: [u8],
 ) {
   require area.has_patch(from), to.is_picture_of(from), to.has_received(after, before, from, memory)
-  require area.width() <= to.stride, after.size <= 1 << 56
+  require area.width() <= to.stride, after.size <= max_size
   require area.is_read(from.progress_before(forward), before, first, memory, to.stride)
   claim area.is_read(from.progress_after(forward), after, first, memory, to.stride)
 

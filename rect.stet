@@ -34,7 +34,7 @@ type Area {
   bottom: Size,
 }
   claim @left <= @right <= @level.pitch and @top <= @bottom <= @level.rows
-  claim @level.pitch % @level.tile.width == 0 and @layer_end() <= 1 << 56
+  claim @level.pitch % @level.tile.width == 0 and @layer_end() <= max_size
 
 // Returns the rectangle that covers one layer of a level.
 pub fn Layout.whole(self, layer: Int = 0, level: Int = 0) -> Rect fails RectError {

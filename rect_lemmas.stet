@@ -51,8 +51,8 @@ proof fn layer_is_in_memory(layout: Layout, layer: Int, number: Int) {
 }
 
 proof fn picture_fits_in_layer(area: Area) {
-  claim 0 <= area.width() <= area.level.pitch * area.block_bytes <= 1 << 56
-  claim 0 <= area.height() * area.width() <= 1 << 56
+  claim 0 <= area.width() <= area.level.pitch * area.block_bytes <= max_size
+  claim 0 <= area.height() * area.width() <= max_size
 
   prove area.height() * (area.right - area.left) <= padded_blocks(area.level)
 }

@@ -8,11 +8,12 @@ inline fn copy_patch(edit to_buffer: [u8], to: Patch, from_buffer: [u8], from: P
   claim to.has_received(to_buffer, old to_buffer, from, from_buffer)
   claim never panics
 
-  source = from_buffer[from.offset..]
-  copy_rows(edit to_buffer[to.offset..], to.stride, source, from.stride, to.rows, to.row_bytes)
+  from_rows = from_buffer[from.offset..]
+  copy_rows(edit to_buffer[to.offset..], to.stride, from_rows, from.stride, to.rows, to.row_bytes)
 }
 
-// It's a single run if neither side has gaps between its rows.
+// It's a single run if neither side has gaps between its rows. This is called for every patch, and
+// takes plain numbers because they're quicker to pass than two patches.
 simd fn copy_rows(
   edit to: [u8],
   to_stride: Size,
@@ -26,7 +27,10 @@ simd fn copy_rows(
     return
   }
 
-  // A row of a known size is a few vector moves, where any other is a call.
+  // A row whose size is a constant takes a few vector moves, where any other takes a call, which
+  // costs more than the moves if the row is short. These are the sizes that one to four vectors of
+  // 32 bytes hold, and that narrow tiles often have: 16 pixels of 4 bytes make 64, and 32 pixels of
+  // 3 bytes make 96. The list only affects speed.
   match size {
     32 => copy_each_row(edit to, to_stride, from, from_stride, rows, 32)
     64 => copy_each_row(edit to, to_stride, from, from_stride, rows, 64)

@@ -2,6 +2,9 @@
 
 part of miptile
 
+// The largest value of a `Size`, and so the most bytes that a texture can take.
+const max_size = 1 << 56
+
 pub type Count = Size where it >= 1
 
 // The smallest piece of a picture that's stored by itself. Plain RGBA is 1 by 1 pixels in 4 bytes,

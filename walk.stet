@@ -1,11 +1,11 @@
 // Cuts an area into patches, wherever it crosses tiles.
 //
-// Every call that takes a rectangle walks it in this way: for each span of rows, for each span of
-// columns, it does something with their patch.
+// A write, a read, a direct copy and a list of pages all walk their area in the same way. They take
+// each span of rows in turn, and in that each span of columns, and deal with the patch they make.
 
 part of miptile
 
-// A part of an area whose rows are evenly spaced in memory, `stride` bytes apart.
+// A part of an area whose rows are evenly spaced in a buffer, `stride` bytes apart.
 type Patch {
   offset: Size,
   stride: Size,
@@ -25,7 +25,7 @@ fn Level.is_plain(self) -> Bool {
 }
 
 // No level is wider or higher than this, so it's a step that cuts nothing.
-const uncut = 1 << 56
+const uncut = max_size
 
 // Each span of rows and each span of columns make a patch. With the rows as the outer loop, the
 // patches go from the lowest offset to the highest.
