@@ -5,8 +5,7 @@ import ./tests/samples { Sample, sample, sample_rect, sample_rects, sample_with 
 // The claims allow a rectangle to be cut up in any way, even into single blocks.
 test "a row is only cut where its next block is somewhere else in memory" (seed: u64) {
   var rng = random.new(seed)
-  Sample { texture, device, preferred_tile } = sample(edit rng)
-  layout = Layout(texture, device, preferred_tile)
+  Sample { texture, layout, .. } = sample(edit rng)
   block = texture.block
   rect = sample_rect(edit rng, texture)
   area = layout.area_of(rect)
@@ -55,18 +54,16 @@ fn is_joined(layout: Layout, rect: Rect, column: Int) -> Bool {
 // The claims allow a rectangle to be cut up in any way, even into single blocks.
 test "a row is only cut where its next block is somewhere else, on either side" (seed: u64) {
   var rng = random.new(seed)
-  Sample { texture, device, preferred_tile } = sample(edit rng)
+  Sample { texture, layout, .. } = sample(edit rng)
   other = sample_with(edit rng, texture.block)
-  layout = Layout(texture, device, preferred_tile)
-  to_layout = Layout(other.texture, other.device, other.preferred_tile)
   (rect, to_rect) = sample_rects(edit rng, texture, other.texture)
   from = layout.area_of(rect)
-  to = to_layout.area_of(to_rect)
+  to = other.layout.area_of(to_rect)
   if from.is_empty() { return }
   for columns in PairedCuts(from.column_spans(), to.column_spans(), each(false, true)) {
     if columns.from.start > from.left {
       expect not is_joined(layout, rect, columns.from.start)
-        or not is_joined(to_layout, to_rect, columns.to.start)
+        or not is_joined(other.layout, to_rect, columns.to.start)
     }
   }
 }

@@ -2,9 +2,7 @@
 
 import miptile { Block, Device, Layout, Location, Pixel, Rect, Texture, TileShape, headset }
 
-fn verify(holds: Bool, what: Str) {
-  if not holds { panic("wrong: {what}") }
-}
+import ./support/verify { verify }
 
 // Never 0, so that a byte that was written can be told from padding.
 fn pattern(size: Size, seed: Int) -> List<u8> {

@@ -4,11 +4,9 @@
 
 import miptile { Block, Layout, Pixel, Rect, Texture, headset }
 
-const four_gb = 1 << 32
+import ./support/verify { verify }
 
-fn verify(holds: Bool, what: Str) {
-  if not holds { panic("wrong: {what}") }
-}
+const four_gb = 1 << 32
 
 // Writes a rectangle whose pixels all differ, finds each by `offset_of`, and reads them back.
 fn check_write_and_read(layout: Layout, rect: Rect, stride: Size) {

@@ -3,16 +3,14 @@
 
 import miptile { Block, BufferError, CopyError, Layout, Pixel, Rect, RectError, Texture, headset }
 
+import ./support/verify { verify }
+
 const size = 67_108_864
 const glyph_bytes = 10_240_000
 const pixel = Rect { x: 100, y: 70, width: 1, height: 1 }
 const pixel_corner = Pixel { x: 100, y: 70 }
 
 type Image { layout: Layout, memory: List<u8> }
-
-fn verify(holds: Bool, what: Str) {
-  if not holds { panic("wrong: {what}") }
-}
 
 // Calls `step` with each of 10,000 glyphs and its corner. That takes milliseconds, or minutes if
 // each call copies a buffer.

@@ -1,14 +1,12 @@
 import miptile { Block, Layout, Location, Pixel, Texture, TileShape, headset }
 import random
 
-import ./model { level_sizes, model_of }
+import ./model { level_sizes }
 import ./samples { Sample, sample }
 
 test "every byte holds what the plain version says" (seed: u64) {
   var rng = random.new(seed)
-  Sample { texture, device, preferred_tile } = sample(edit rng)
-  layout = Layout(texture, device, preferred_tile)
-  model = model_of(texture, device, preferred_tile) else panic("a sample has a permitted shape")
+  Sample { layout, model, .. } = sample(edit rng)
   for offset, owner in model.owners {
     if owner is some(held) {
       pixel = Pixel { x: held.x, y: held.y, layer: held.layer, level: held.level }
@@ -23,8 +21,7 @@ test "every byte holds what the plain version says" (seed: u64) {
 // This doesn't use the plain version, so it would notice a mistake that both have.
 test "every pixel has a block, and no two blocks share a byte" (seed: u64) {
   var rng = random.new(seed)
-  Sample { texture, device, preferred_tile } = sample(edit rng)
-  layout = Layout(texture, device, preferred_tile)
+  Sample { texture, layout, .. } = sample(edit rng)
   block = texture.block
   var is_used = List.filled(layout.size, false)
   for level, (width, height) in level_sizes(texture) {

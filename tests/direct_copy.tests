@@ -1,7 +1,6 @@
 import miptile { Block, CopyError, Device, Layout, Pixel, Rect, Texture, TileShape, headset }
 import random
 
-import ./model { model_of }
 import ./samples { Sample, noise, sample, sample_rects, sample_with }
 
 fn corner_of(rect: Rect) -> Pixel {
@@ -19,20 +18,14 @@ test "a copy to another texture matches the plain version" (seed: u64) {
   var rng = random.new(seed)
   from = sample(edit rng)
   to = sample_with(edit rng, from.texture.block)
-  layout = Layout(from.texture, from.device, from.preferred_tile)
-  to_layout = Layout(to.texture, to.device, to.preferred_tile)
-  model = model_of(from.texture, from.device, from.preferred_tile)
-    else panic("a sample has a permitted shape")
-  to_model =
-    model_of(to.texture, to.device, to.preferred_tile) else panic("a sample has a permitted shape")
-  memory = noise(edit rng, layout.size + rng.below(3))
-  before = noise(edit rng, to_layout.size + rng.below(3))
+  memory = noise(edit rng, from.layout.size + rng.below(3))
+  before = noise(edit rng, to.layout.size + rng.below(3))
   for _ in 0..6 {
     (rect, to_rect) = sample_rects(edit rng, from.texture, to.texture)
     var to_memory = copy before
-    layout.copy_to(memory, rect, to_layout, edit to_memory, corner_of(to_rect))
-    expect to_memory == model.copied(memory, rect, to_model, before, to_rect)
-    expect_changes_are_listed(to_layout, rect.moved_to(corner_of(to_rect)), before, to_memory)
+    from.layout.copy_to(memory, rect, to.layout, edit to_memory, corner_of(to_rect))
+    expect to_memory == from.model.copied(memory, rect, to.model, before, to_rect)
+    expect_changes_are_listed(to.layout, rect.moved_to(corner_of(to_rect)), before, to_memory)
   }
 }
 
@@ -143,9 +136,7 @@ test "a refusal's text says which side is at fault" {
 
 test "a copy within a texture matches the plain version" (seed: u64) {
   var rng = random.new(seed)
-  Sample { texture, device, preferred_tile } = sample(edit rng)
-  layout = Layout(texture, device, preferred_tile)
-  model = model_of(texture, device, preferred_tile) else panic("a sample has a permitted shape")
+  Sample { texture, layout, model, .. } = sample(edit rng)
   before = noise(edit rng, layout.size + rng.below(3))
   for _ in 0..6 {
     (rect, to_rect) = sample_rects(edit rng, texture, texture)
@@ -169,8 +160,7 @@ test "rectangles may overlap in any direction and by any amount, or be the same"
   }
 
   texture = Texture { width: 16, height: 16, block: Block { bytes: 2 }, levels: 1 }
-  layout = Layout(texture, device)
-  model = model_of(texture, device, none) else panic("the shape is permitted")
+  Sample { layout, model, .. } = Sample(texture, device)
   var rng = random.new(1)
   before = noise(edit rng, layout.size)
   for rect in [

@@ -1,16 +1,14 @@
 import miptile { Block, Device, Layout, Texture, TileShape, headset }
 import random
 
-import ./model { level_sizes, model_of }
+import ./model { level_sizes }
 import ./samples { Sample, sample }
 
 const rgba: Block = Block { bytes: 4 }
 
 test "the shape, size and levels are the plain version's" (seed: u64) {
   var rng = random.new(seed)
-  Sample { texture, device, preferred_tile } = sample(edit rng)
-  layout = Layout(texture, device, preferred_tile)
-  model = model_of(texture, device, preferred_tile) else panic("a sample has a permitted shape")
+  Sample { texture, device, layout, model } = sample(edit rng)
   expect layout.tile == model.tile and layout.size == model.owners.size
   expect layout.levels.map(level => (Int(level.width), Int(level.height))) == level_sizes(texture)
   for number, level in layout.levels {

@@ -1,14 +1,11 @@
 import miptile { Block, Device, Layout, Rect, Texture, TileShape, headset }
 import random
 
-import ./model { model_of }
 import ./samples { Sample, sample, sample_rect }
 
 test "the pages are those that hold the rectangle's bytes in the plain version" (seed: u64) {
   var rng = random.new(seed)
-  Sample { texture, device, preferred_tile } = sample(edit rng)
-  layout = Layout(texture, device, preferred_tile)
-  model = model_of(texture, device, preferred_tile) else panic("a sample has a permitted shape")
+  Sample { texture, device, layout, model } = sample(edit rng)
   for _ in 0..6 {
     rect = sample_rect(edit rng, texture)
     var expected = List<Size>()
@@ -23,8 +20,7 @@ test "the pages are those that hold the rectangle's bytes in the plain version" 
 
 test "the pages are those that an update changes" (seed: u64) {
   var rng = random.new(seed)
-  Sample { texture, device, preferred_tile } = sample(edit rng)
-  layout = Layout(texture, device, preferred_tile)
+  Sample { texture, device, layout, .. } = sample(edit rng)
   rect = sample_rect(edit rng, texture)
   var memory = List.filled(layout.size, u8(0)), changed = List<Size>()
   layout.write(edit memory, rect, List.filled(layout.picture_bytes(rect), u8(1)))

@@ -3,14 +3,11 @@ import miptile {
 }
 import random
 
-import ./model { model_of }
 import ./samples { Sample, noise, sample, sample_rect }
 
 test "a write and a read move the rectangle's bytes, and change no others" (seed: u64) {
   var rng = random.new(seed)
-  Sample { texture, device, preferred_tile } = sample(edit rng)
-  layout = Layout(texture, device, preferred_tile)
-  model = model_of(texture, device, preferred_tile) else panic("a sample has a permitted shape")
+  Sample { texture, layout, model, .. } = sample(edit rng)
   block = texture.block
   var memory = noise(edit rng, layout.size + rng.below(3))
   for _ in 0..6 {

@@ -3,9 +3,15 @@
 import miptile { Block, Device, Layout, Rect, Texture, TileShape }
 import random
 
-import ./model { level_sizes }
+import ./model { Model, level_sizes, model_of }
 
-pub data Sample { texture: Texture, device: Device, preferred_tile: TileShape? }
+// A texture and a device, with what the package and the plain version each make of them.
+pub data Sample { texture: Texture, device: Device, layout: Layout, model: Model }
+
+pub fn Sample.new(texture: Texture, device: Device, preferred_tile: TileShape? = none) -> Sample {
+  model = model_of(texture, device, preferred_tile) else panic("a sample has a permitted shape")
+  Sample { texture, device, layout: Layout(texture, device, preferred_tile), model }
+}
 
 // The device permits at least one shape. Tiles may be smaller or larger than pages, and blocks may
 // lie across either. There may be no preferred shape, or one that's used, or one that's passed
@@ -42,7 +48,7 @@ pub fn sample_with(edit rng: random.Rng, block: Block) -> Sample {
   // Random shapes seldom tie, so a preference would seldom matter without this.
   if rng.below(2) == 0 and rng.choice(tying_shapes(texture, device)) is some(rival) {
     device.tile_shapes.insert(rng.below(shapes.size + 1), rival)
-    return Sample { texture, device, preferred_tile: rival }
+    return Sample(texture, device, rival)
   }
 
   preferred_tile: TileShape? = match rng.below(3) {
@@ -51,7 +57,7 @@ pub fn sample_with(edit rng: random.Rng, block: Block) -> Sample {
     else => shapes[rng.below(shapes.size)]
   }
 
-  Sample { texture, device, preferred_tile }
+  Sample(texture, device, preferred_tile)
 }
 
 // The other shapes that would take as much memory as the device's choice, if it listed them.
