@@ -40,19 +40,19 @@ test "every pixel has a block, and no two blocks share a byte" (seed: u64) {
   }
 }
 
-fn two_eyes() -> Layout {
+fn small_layers() -> Layout {
   Layout(
     Texture { width: 90, height: 90, block: Block { bytes: 4 }, layers: 2, levels: 1 },
     headset,
   )
 }
 
-fn offset_in_two_eyes(x: Int, y: Int, layer: Int, level: Int) -> Size? {
-  two_eyes().offset_of(Pixel { x, y, layer, level })
+fn offset_in_small_layers(x: Int, y: Int, layer: Int, level: Int) -> Size? {
+  small_layers().offset_of(Pixel { x, y, layer, level })
 }
 
 // Each layer is 3 by 3 tiles of 32 by 32 pixels.
-test offset_in_two_eyes {
+test offset_in_small_layers {
   1, 0, 0, 0  => 4
   0, 1, 0, 0  => 128
   32, 0, 0, 0 => 4096
@@ -69,7 +69,7 @@ test offset_in_two_eyes {
 }
 
 test "nothing is found outside the memory" {
-  layout = two_eyes()
+  layout = small_layers()
   expect layout.locate(each(Int.min_value(), -1, layout.size, Int.max_value())) is none
 }
 

@@ -1,7 +1,7 @@
 import miptile { Block, CopyError, Device, Layout, Pixel, Rect, Texture, TileShape, headset }
 import random
 
-import ./samples { Sample, noise, sample, sample_rects, sample_with }
+import ./samples { Sample, noise, sample, sample_rects, sample_with, two_eyes }
 
 fn corner_of(rect: Rect) -> Pixel {
   Pixel { x: rect.x, y: rect.y, layer: rect.layer, level: rect.level }
@@ -29,13 +29,14 @@ test "a copy to another texture matches the plain version" (seed: u64) {
   }
 }
 
-fn texture_a() -> Layout {
+// Its pixels differ from their neighbors', so one that goes to the wrong place shows.
+fn gradient() -> Layout {
   Layout(Texture { width: 200, height: 200, block: Block { bytes: 1 } }, headset)
 }
 
 // Pixel (x, y) of level 0 holds (x + 3y) mod 251, and every other byte is 0.
-fn memory_a() -> List<u8> {
-  layout = texture_a()
+fn gradient_memory() -> List<u8> {
+  layout = gradient()
   var memory = List.filled(layout.size, u8(0))
   picture = List.filled_by(200 * 200, at => u8((at % 200 + 3 * (at / 200)) % 251))
   layout.write(edit memory, layout.whole(), picture)
@@ -48,26 +49,26 @@ fn pixel_at(layout: Layout, memory: [u8], x: Int, y: Int) -> u8 {
 
 test "a copy goes to a texture with another tile shape" {
   other = Layout(Texture { width: 300, height: 100, block: Block { bytes: 1 } }, headset)
-  expect texture_a().tile == TileShape { width: 128, height: 32 }
+  expect gradient().tile == TileShape { width: 128, height: 32 }
   expect other.tile == TileShape { width: 64, height: 64 }
 
-  memory = memory_a()
+  memory = gradient_memory()
   var other_memory = List.filled(other.size, u8(0))
   rect = Rect { x: 100, y: 20, width: 90, height: 70 }
-  texture_a().copy_to(memory, rect, other, edit other_memory, Pixel { x: 60, y: 10 })
+  gradient().copy_to(memory, rect, other, edit other_memory, Pixel { x: 60, y: 10 })
   expect pixel_at(other, other_memory, 60, 10) == 160
   expect pixel_at(other, other_memory, 149, 79) == 205
   expect pixel_at(other, other_memory, 150, 79) == 0
-  expect memory == memory_a()
+  expect memory == gradient_memory()
 }
 
 // The blocks on the right and at the bottom of level 0 are cut short, to 2 pixels.
-fn texture_c(block: Block = Block { width: 4, height: 4, bytes: 8 }) -> Layout {
+fn ragged(block: Block = Block { width: 4, height: 4, bytes: 8 }) -> Layout {
   Layout(Texture { width: 22, height: 22, block, layers: 2 }, headset)
 }
 
-// Copies from C to another texture, with each memory this many bytes short. Nothing may change if
-// it's refused.
+// Copies from the ragged texture to another, with each memory this many bytes short. Nothing may
+// change if it's refused.
 fn refusal(
   rect: Rect,
   other: Layout,
@@ -75,7 +76,7 @@ fn refusal(
   short: Size = 0,
   to_short: Size = 0,
 ) -> CopyError? {
-  layout = texture_c()
+  layout = ragged()
   memory = List.filled(layout.size - short, u8(1))
   var to_memory = List.filled(other.size - to_short, u8(0))
   layout.copy_to(memory, rect, other, edit to_memory, corner) catch error {
@@ -97,16 +98,16 @@ test "blocks that differ in any way are refused, before anything else is" {
     Block { width: 4, height: 4, bytes: 16 },
   )
 
-  other = texture_c(block)
+  other = ragged(block)
   expect refusal(one_block, other, origin) == :blocks_differ
   expect refusal(Rect { ..one_block, x: 2 }, other, Pixel { ..origin, layer: 2 }) == :blocks_differ
   expect refusal(Rect { ..one_block, width: 0 }, other, origin, 1, 1) == :blocks_differ
 }
 
-// Copies one block's worth of pixels along the top of C.
+// Copies one block's worth of pixels along the top of the ragged texture.
 fn first_fault(x: Int, to_x: Int, to_layer: Int, short: Size, to_short: Size) -> CopyError? {
   corner = Pixel { x: to_x, y: 0, layer: to_layer }
-  refusal(Rect { ..one_block, x }, texture_c(), corner, short, to_short)
+  refusal(Rect { ..one_block, x }, ragged(), corner, short, to_short)
 }
 
 test first_fault {
@@ -124,8 +125,8 @@ test first_fault {
 
 test "an empty rectangle still needs both memories" {
   empty = Rect { ..one_block, width: 0 }
-  expect refusal(empty, texture_c(), origin, short: 1) == :short_source_memory
-  expect refusal(empty, texture_c(), origin, to_short: 1) == :short_destination_memory
+  expect refusal(empty, ragged(), origin, short: 1) == :short_source_memory
+  expect refusal(empty, ragged(), origin, to_short: 1) == :short_destination_memory
 }
 
 test "a refusal's text says which side is at fault" {
@@ -178,8 +179,7 @@ test "rectangles may overlap in any direction and by any amount, or be the same"
 }
 
 test "a cursor is mirrored to the other eye, in the pages that are listed for it" {
-  texture = Texture { width: 1832, height: 1920, block: Block { bytes: 4 }, layers: 2 }
-  layout = Layout(texture, headset)
+  layout = Layout(two_eyes, headset)
   cursor = Rect { x: 500, y: 300, width: 24, height: 24 }
   var before = List.filled(layout.size, u8(0))
   layout.write(edit before, cursor, List.filled(2304, u8(255)))
@@ -201,8 +201,7 @@ test "a cursor is mirrored to the other eye, in the pages that are listed for it
 }
 
 test "a panel scrolls up by a line, and its last line stays as it was" {
-  texture = Texture { width: 1832, height: 1920, block: Block { bytes: 4 }, layers: 2 }
-  layout = Layout(texture, headset)
+  layout = Layout(two_eyes, headset)
   text = Rect { x: 400, y: 216, width: 800, height: 584, layer: 1 }
   var memory = List.filled(layout.size, u8(0))
   layout.write(edit memory, text, List.filled_by(584 * 3200, at => u8(1 + at / 3200 % 250)))
@@ -222,75 +221,75 @@ test "a panel scrolls up by a line, and its last line stays as it was" {
   expect pages.size == 500 and pages.first() == 3820 and pages.last() == 4904
 }
 
-fn a_after_copy(rect: Rect, corner: Pixel) -> List<u8> {
-  var memory = memory_a()
-  texture_a().copy_within(edit memory, rect, corner)
+fn gradient_after_copy(rect: Rect, corner: Pixel) -> List<u8> {
+  var memory = gradient_memory()
+  gradient().copy_within(edit memory, rect, corner)
   memory
 }
 
-fn pixels_in_a(memory: [u8], places: [(Int, Int)]) -> List<u8> {
-  places.map(((x, y)) => pixel_at(texture_a(), memory, x, y))
+fn gradient_pixels(memory: [u8], places: [(Int, Int)]) -> List<u8> {
+  places.map(((x, y)) => pixel_at(gradient(), memory, x, y))
 }
 
 test "a picture scrolls down and to the right" {
-  memory = a_after_copy(Rect { x: 0, y: 0, width: 190, height: 195 }, Pixel { x: 10, y: 5 })
-  expect pixels_in_a(memory, [(10, 5), (20, 10), (199, 199), (9, 5)]) == [0, 25, 18, 24]
+  memory = gradient_after_copy(Rect { x: 0, y: 0, width: 190, height: 195 }, Pixel { x: 10, y: 5 })
+  expect gradient_pixels(memory, [(10, 5), (20, 10), (199, 199), (9, 5)]) == [0, 25, 18, 24]
 }
 
 test "a picture scrolls down and to the left" {
-  memory = a_after_copy(Rect { x: 10, y: 0, width: 190, height: 195 }, Pixel { x: 0, y: 5 })
-  expect pixels_in_a(memory, [(0, 5), (127, 32), (189, 199), (190, 199)]) == [10, 218, 28, 34]
+  memory = gradient_after_copy(Rect { x: 10, y: 0, width: 190, height: 195 }, Pixel { x: 0, y: 5 })
+  expect gradient_pixels(memory, [(0, 5), (127, 32), (189, 199), (190, 199)]) == [10, 218, 28, 34]
 }
 
 test "a picture scrolls up and to the right" {
-  memory = a_after_copy(Rect { x: 0, y: 5, width: 199, height: 195 }, Pixel { x: 1, y: 0 })
-  expect pixels_in_a(memory, [(1, 0), (128, 31), (199, 194), (199, 195)]) == [15, 235, 42, 31]
+  memory = gradient_after_copy(Rect { x: 0, y: 5, width: 199, height: 195 }, Pixel { x: 1, y: 0 })
+  expect gradient_pixels(memory, [(1, 0), (128, 31), (199, 194), (199, 195)]) == [15, 235, 42, 31]
 }
 
 test "a picture scrolls up and to the left" {
-  memory = a_after_copy(Rect { x: 10, y: 5, width: 190, height: 195 }, Pixel { x: 0, y: 0 })
-  expect pixels_in_a(memory, [(0, 0), (127, 31), (128, 32), (189, 194), (190, 194)])
+  memory = gradient_after_copy(Rect { x: 10, y: 5, width: 190, height: 195 }, Pixel { x: 0, y: 0 })
+  expect gradient_pixels(memory, [(0, 0), (127, 31), (128, 32), (189, 194), (190, 194)])
     == [25, 245, 249, 43, 19]
 }
 
 test "a copy goes from tiles to the tail, and leaves its padding alone" {
-  expect texture_a().levels[3].is_in_tail
+  expect gradient().levels[3].is_in_tail
   rect = Rect { x: 120, y: 30, width: 25, height: 25 }
-  memory = a_after_copy(rect, Pixel { ..origin, level: 3 })
+  memory = gradient_after_copy(rect, Pixel { ..origin, level: 3 })
   expect memory[81_920] == 210 and memory[82_544] == 55
   expect memory[82_545..82_560].all(byte => byte == 0)
 }
 
-fn memory_c() -> List<u8> { List.filled_by(texture_c().size, at => u8(at % 251)) }
+fn ragged_memory() -> List<u8> { List.filled_by(ragged().size, at => u8(at % 251)) }
 
-// Returns C's memory with the blocks at some offsets copied to others.
-fn c_with_blocks(copies: [(Int, Int)]) -> List<u8> {
-  var memory = memory_c()
-  for (from, to) in copies { memory[to..][..8].copy_from(memory_c()[from..][..8]) }
+// Returns that memory with the blocks at some offsets copied to others.
+fn ragged_memory_with_copies(copies: [(Int, Int)]) -> List<u8> {
+  var memory = ragged_memory()
+  for (from, to) in copies { memory[to..][..8].copy_from(ragged_memory()[from..][..8]) }
   memory
 }
 
 test "a block that an edge cuts short is copied whole, to where an edge cuts it equally short" {
-  var memory = memory_c()
+  var memory = ragged_memory()
   rect = Rect { x: 16, y: 16, width: 6, height: 6 }
-  texture_c().copy_within(edit memory, rect, Pixel { x: 16, y: 16, layer: 1 })
-  expect memory == c_with_blocks([(224, 544), (232, 552), (272, 592), (280, 600)])
+  ragged().copy_within(edit memory, rect, Pixel { x: 16, y: 16, layer: 1 })
+  expect memory == ragged_memory_with_copies([(224, 544), (232, 552), (272, 592), (280, 600)])
 
-  memory = memory_c()
+  memory = ragged_memory()
   corner_block = Rect { x: 20, y: 20, width: 2, height: 2 }
-  texture_c().copy_within(edit memory, corner_block, Pixel { ..origin, level: 3 })
-  expect memory == c_with_blocks([(280, 1024)])
+  ragged().copy_within(edit memory, corner_block, Pixel { ..origin, level: 3 })
+  expect memory == ragged_memory_with_copies([(280, 1024)])
 }
 
-// Copies within C, whose memory is this many bytes short, and expects nothing to change.
+// Copies within the ragged texture, with its memory this many bytes short. Nothing may change.
 fn refusal_within(rect: Rect, corner: Pixel, short: Size = 0) -> CopyError? {
-  var memory = memory_c()
-  texture_c().copy_within(edit memory[short..], rect, corner) catch CopyError(error) {
-    expect memory == memory_c()
+  var memory = ragged_memory()
+  ragged().copy_within(edit memory[short..], rect, corner) catch CopyError(error) {
+    expect memory == ragged_memory()
     return error
   }
 
-  expect memory == memory_c()
+  expect memory == ragged_memory()
   none
 }
 

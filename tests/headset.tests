@@ -3,6 +3,8 @@
 
 import miptile { Block, Layout, Texture, headset }
 
+import ./samples { two_eyes }
+
 test "the headset has the rules that README.md gives" {
   expect headset.page_bytes == 4096
   expect headset.min_tile_bytes == 4096 and headset.max_tile_bytes == 16_384
@@ -13,15 +15,15 @@ test "the headset has the rules that README.md gives" {
     == "128x128 128x64 64x64 128x32 32x128 64x32 32x64 32x32 64x16 16x64 32x16 16x32 16x16 32x8 8x32"
 }
 
-// Returns the tile's width and height, and the size of the memory.
-fn two_eyes(block_width: Int, block_height: Int, bytes: Int) -> (Int, Int, Int) {
+// Returns the tile's width and height, and the size of the memory, for two eyes of such blocks.
+fn tile_and_size(block_width: Int, block_height: Int, bytes: Int) -> (Int, Int, Int) {
   block = Block { width: block_width, height: block_height, bytes }
-  layout = Layout(Texture { width: 1832, height: 1920, block, layers: 2 }, headset)
+  layout = Layout(Texture { ..two_eyes, block }, headset)
   (layout.tile.width, layout.tile.height, layout.size)
 }
 
 // These were worked out from README.md's rules, without the package.
-test two_eyes {
+test tile_and_size {
   1, 1, 1  => (64, 64, 9_670_656)
   1, 1, 2  => (32, 64, 19_152_896)
   1, 1, 3  => (32, 64, 28_737_536)

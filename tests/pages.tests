@@ -1,7 +1,7 @@
 import miptile { Block, Device, Layout, Rect, Texture, TileShape, headset }
 import random
 
-import ./samples { Sample, sample, sample_rect }
+import ./samples { Sample, sample, sample_rect, two_eyes }
 
 test "the pages are those that hold the rectangle's bytes in the plain version" (seed: u64) {
   var rng = random.new(seed)
@@ -54,8 +54,7 @@ test pages_of_columns {
 }
 
 test "larger pages round the size up, and a cursor touches fewer of them" {
-  eyes = Texture { width: 1832, height: 1920, block: Block { bytes: 4 }, layers: 2 }
-  layout = Layout(eyes, Device { ..headset, page_bytes: 16_384 })
+  layout = Layout(two_eyes, Device { ..headset, page_bytes: 16_384 })
   expect layout.tile == TileShape { width: 16, height: 64 } and layout.size == 37_978_112
   expect layout.pages(Rect { x: 500, y: 300, width: 24, height: 24, layer: 1 }) == [985, 1014]
 }

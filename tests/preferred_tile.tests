@@ -1,5 +1,7 @@
 import miptile { Block, Device, Layout, Location, Pixel, Rect, Texture, TileShape, headset }
 
+import ./samples { two_eyes }
+
 const graph: Texture = Texture { width: 512, height: 256, block: Block { bytes: 4 }, levels: 1 }
 const tall: TileShape = TileShape { width: 16, height: 64 }
 const column: Rect = Rect { x: 100, y: 0, width: 1, height: 256 }
@@ -64,10 +66,9 @@ test "a preferred shape counts blocks, and not pixels" {
 }
 
 test "preferring the shape that a texture would get anyway changes nothing" {
-  texture = Texture { width: 1832, height: 1920, block: Block { bytes: 4 }, layers: 2 }
-  layout = Layout(texture, headset, preferred_tile: tall)
+  layout = Layout(two_eyes, headset, preferred_tile: tall)
   expect layout.tile == tall and layout.size == 37_965_824
-  expect is_same_layout(layout, Layout(texture, headset))
+  expect is_same_layout(layout, Layout(two_eyes, headset))
 }
 
 test "a preference doesn't change why a texture is refused" {

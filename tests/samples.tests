@@ -1,9 +1,18 @@
-// Textures and devices that are small enough to check a byte at a time.
+// The textures and devices that tests share. The random ones are small enough to check a byte at a
+// time.
 
 import miptile { Block, Device, Layout, Rect, Texture, TileShape }
 import random
 
 import ./model { Model, level_sizes, model_of }
+
+// README.md's example.
+pub const two_eyes: Texture = Texture {
+  width: 1832,
+  height: 1920,
+  block: Block { bytes: 4 },
+  layers: 2,
+}
 
 // A texture and a device, with what the package and the plain version each make of them.
 pub data Sample { texture: Texture, device: Device, layout: Layout, model: Model }
