@@ -3,6 +3,9 @@
 # the caller would copy. A call may be refused, but one that builds mustn't copy a buffer.
 #
 # The package's claims can't say this, since such a copy is made before the call begins.
+#
+# To cover another way of holding two buffers, add a `try` line at the bottom. Only if README.md is
+# to recommend it does it need timing too, in shared_buffers.stet.
 set -e
 . test/support/app.sh
 
@@ -22,7 +25,7 @@ outcome() {
   cat > main.stet <<END
 import miptile { Layout, Pixel, Rect }
 
-type Image { memory: List<u8>, picture: List<u8> }
+type Image { layout: Layout, memory: List<u8>, picture: List<u8> }
 
 type Buffers {
   first: List<u8>,
@@ -53,17 +56,21 @@ END
 
 status=0
 
-# Takes the outcomes that are right, the buffer that's read and the one that's edited. If there's a
-# fourth argument, it's a statement that has the call in place of CALL.
+# Takes the outcomes that are right, and a statement.
+try_statement() {
+  found=$(outcome "$2")
+  case " $1 " in
+    *" $found "*) ;;
+    *) echo "$2: $found"; status=1 ;;
+  esac
+}
+
+# Tries each of the calls. Takes the outcomes that are right, the buffer that's read and the one
+# that's edited. If there's a fourth argument, it's a statement that has the call in place of CALL.
 try() {
   while read -r call; do
     call=$(echo "$call" | sed "s/FROM/$2/; s/TO/$3/")
-    statement=$(echo "${4:-CALL}" | sed "s/CALL/$call/")
-    found=$(outcome "$statement")
-    case " $1 " in
-      *" $found "*) ;;
-      *) echo "$statement: $found"; status=1 ;;
-    esac
+    try_statement "$1" "$(echo "${4:-CALL}" | sed "s/CALL/$call/")"
   done <<END
 $calls
 END
@@ -79,6 +86,8 @@ try lent '@images[0].memory' '@images[1].memory'
 try lent '@images[i].picture' '@images[j].memory'
 try lent '@first[..i]' '@first[i..]'
 try lent '@first[i..]' '@first[..i]'
+try lent '@first[..j][i..]' '@first[j..]'
+try lent '@first[i..]' '@first[..i][j..]'
 try lent '@map[i]' '@second'
 try lent '@frozen' '@second'
 try lent 'if i < j { @first } else { @list[0] }' '@second'
@@ -108,5 +117,12 @@ try 'lent refused' 'if i < j { @first } else { @second }' '@second'
 try 'lent refused' '@first' '@first'
 try 'lent refused' '@first' '@first[i..]'
 try 'lent refused' '@first[i..]' '@first'
+
+# The layouts may come from the same records as the memories.
+try_statement lent '@images.edit_two(i, j, (from, to) =>
+    from.layout.copy_to(from.memory, rect, to.layout, edit to.memory, corner))'
+try_statement 'lent refused' '@images[i].layout.copy_to(
+    @images[i].memory, rect, @images[j].layout, edit @images[j].memory, corner,
+  )'
 
 exit $status
