@@ -1,6 +1,7 @@
 #!/bin/sh
-# Runs each whole program in README.md as it's shown there, apart from the import's scope. It has to
-# print what the comments on its `Console.print` lines say, and make no hidden copy of a buffer.
+# Runs each example in README.md as it's shown there, apart from the import's scope. It has to be a
+# whole program, print what the comments on its `Console.print` lines say, and make no hidden copy
+# of a buffer.
 set -e
 . test/support/app.sh
 
@@ -9,7 +10,7 @@ awk -v folder="$folder" '
   example { print > example }
 ' "$package/README.md"
 
-for example in $(grep -l '^fn main' "$folder"/example_*); do
+for example in "$folder"/example_*; do
   echo "the example at line ${example##*_}"
   sed 's|^import gfx/miptile|import miptile|' "$example" > main.stet
   stet build main.stet -o program
