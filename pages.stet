@@ -82,7 +82,6 @@ inline fn add_patch_pages(edit pages: List<Size>, patch: Patch, page_bytes: Powe
         pages.has(page) == ((old pages).has(page) or patch.is_on(row, page, page_bytes))
       }
 
-      proof mul_monotonic(row, patch.rows - 1, patch.stride)
       start = patch.offset + row * patch.stride
       proof pages_rise(start, start + patch.row_bytes - 1, page_bytes)
       proof pages_rise(start + patch.row_bytes - 1, patch.row_start(row + 1), page_bytes)

@@ -49,7 +49,6 @@ proof fn patch_is_written(
       == area.written_byte(to.progress_after(forward), first, picture, from.stride, offset)
   } by {
     rows_in_memory(area, to, offset)
-    prove after[offset] == to.received_byte(before, from, picture, offset)
   }
 }
 
