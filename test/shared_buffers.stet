@@ -120,10 +120,11 @@ fn Pair.verify_changes(self, from: Int, changed: Size, what: Str) {
 // Calls `step` with each of 10,000 glyphs. That takes milliseconds, or minutes if each call copies
 // a buffer.
 fn quickly<E>(what: Str, step: fn(Rect) fails E) fails E {
+  timed = "the time for {what}"
   start = Clock.monotonic()
   for i in 0..10_000 {
     step(Rect { x: i % 256 * 16, y: i / 256 * 16, width: 16, height: 16 })
-    if Clock.monotonic() - start >= 1s { panic("too slow: {what}") }
+    verify(Clock.monotonic() - start < 1s, timed)
   }
 }
 
@@ -158,7 +159,7 @@ fn check_short(way: Way, call: Call, layout: Layout, from: Int) {
     return
   }
 
-  panic("accepted: {what}")
+  verify(false, "{what} was accepted")
 }
 
 fn main() {
